@@ -1,0 +1,20 @@
+# Notes
+
+## Open questions about the spec
+- **Is a retry a second promotion?** It's taken not to be: it repeats a job that gave no score. To
+  stay on the safe side, retries are off unless the plan asks for them, and a retry is only given
+  while the candidate still ranks in the top fraction of the rung below.
+- **How is the top fraction rounded?** Down, so nobody outside it is ever promoted. With a third,
+  a rung of two scores promotes nobody, and a small field can end below the last rung with budget
+  to spare.
+- **What if a trial uses more effort than it was given?** Recording that could break the budget, so
+  the report is refused, and the job stays open. The caller has to stop a trial at its allowance.
+
+## Rules that must always hold
+1. Effort spent plus effort reserved never exceeds the total budget, and each job is charged once.
+2. A candidate is promoted only while it ranks in its rung's top fraction.
+3. A candidate is promoted at most once per rung, and never skips a rung.
+4. Scores from different rungs are never compared. The leader has the best score on the highest
+   rung that has any.
+5. A slow trial holds nobody up: if a job is due and the budget covers it, a job is handed out.
+6. A report that's repeated, late or invalid is refused, and changes nothing.
