@@ -1,0 +1,71 @@
+// The settings of a search, and what makes them valid.
+
+// Which end of the scale is better.
+pub type Goal = highest | lowest
+
+pub data Fraction { numerator: Int, denominator: Int }
+
+pub fn Fraction.new(numerator: Int, denominator: Int) -> Fraction {
+  Fraction { numerator, denominator }
+}
+
+// Effort is a whole number, in any unit that suits the trials, such as epochs, samples or seconds.
+pub data Plan {
+  // The most effort that all the trials together may use.
+  budget: Int,
+
+  // The effort that a candidate has had by the end of each rung, such as [1, 3, 9, 27].
+  rungs: List<Int>,
+  goal: Goal,
+
+  // The share of a rung's scores that earn a promotion.
+  top: Fraction = Fraction(1, 3),
+
+  // Whether a promoted candidate carries on from where it was paused, and so only pays for the
+  // extra effort. If not, every trial starts from nothing and pays for its whole rung.
+  resumes: Bool = true,
+}
+
+pub type PlanError = negative_budget | no_rungs | rung_too_small(Int) | bad_fraction
+
+pub PlanError is Shown {
+  fn text(self) -> Text {
+    match self {
+      :negative_budget => "the budget can't be negative"
+      :no_rungs => "a plan needs at least one rung"
+      :rung_too_small(0) => "rung 0 must allow some effort"
+      :rung_too_small(rung) => "rung {rung} must allow more effort than the one below it"
+      :bad_fraction => "the top fraction must be more than 0, and at most 1"
+    }
+  }
+}
+
+internal spec fn Fraction.is_valid(self) -> Bool { 0 < @numerator <= @denominator }
+
+internal spec fn Plan.is_valid(self) -> Bool {
+  @budget >= 0
+    and @rungs.size > 0
+    and (every effort in @rungs { effort > 0 })
+    and (every rung in 1..@rungs.size { @rungs[rung - 1] < @rungs[rung] })
+    and @top.is_valid()
+}
+
+internal fn Plan.validate(self) fails PlanError {
+  claim succeeds == @is_valid()
+
+  if @budget < 0 { fail :negative_budget }
+  if @rungs.is_empty() { fail :no_rungs }
+  for rung, effort in @rungs {
+    below = if rung == 0 { 0 } else { @rungs[rung - 1] }
+    if effort <= below { fail :rung_too_small(rung) }
+  }
+
+  if not 0 < @top.numerator <= @top.denominator { fail :bad_fraction }
+}
+
+// The effort that a candidate already has behind it when it begins a trial on this rung.
+internal fn Plan.head_start(self, rung: Size) -> Int {
+  require rung < @rungs.size
+
+  if @resumes and rung > 0 { @rungs[rung - 1] } else { 0 }
+}
