@@ -1,0 +1,47 @@
+// The scores of one rung, in order. This is the only module that compares scores, and each rung has
+// its own Ranking, so scores from different rungs never meet.
+
+import ./plan { Fraction, Goal }
+
+// A NaN is neither better nor worse than anything, so it can't be ranked.
+pub type Score = F64 where not it.is_nan()
+
+pub data Entry { candidate: Size, score: Score }
+
+pub type Ranking { pub readonly goal: Goal, pub readonly entries: List<Entry> = [] }
+  // The best comes first.
+  claim every j, later in @entries {
+    every i in 0..j { not beats(@goal, later, @entries[i]) }
+  }
+
+pub fn Ranking.new(goal: Goal) -> Ranking { Ranking { goal } }
+
+// A tie goes to the candidate that was supplied first, so the order in which scores arrive has no
+// effect on the ranking.
+pub fn beats(goal: Goal, a: Entry, b: Entry) -> Bool {
+  claim if a.score > b.score { result == (goal is :highest) }
+  claim if a.score < b.score { result == (goal is :lowest) }
+  claim if a.score == b.score { result == (a.candidate < b.candidate) }
+
+  if a.score == b.score { return a.candidate < b.candidate }
+  match goal {
+    :highest => a.score > b.score
+    :lowest => a.score < b.score
+  }
+}
+
+pub fn Ranking.add(edit self, entry: Entry) {
+  claim is_permutation(@entries, old @entries + [entry])
+
+  at = @entries.partition_point(other => beats(@goal, other, entry))
+  @entries.insert(at, entry)
+}
+
+// How many entries make up the top fraction, rounded down.
+pub fn Ranking.top_size(self, top: Fraction) -> Size {
+  require 0 < top.numerator <= top.denominator
+  claim result * top.denominator <= @entries.size * top.numerator < (result + 1) * top.denominator
+  claim result <= @entries.size
+
+  Size(i128(@entries.size) * top.numerator / top.denominator)
+}
