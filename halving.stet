@@ -1,11 +1,104 @@
 // Asynchronous successive halving: gives growing budgets to the candidates that look best so far,
 // and pauses the rest, without waiting for slow trials to report.
+//
+// The scheduler only decides. Ask it for a job with `next`, run the job however you like, and
+// `report` the score. Any number of jobs can be out at once, and they may come back in any order.
 
 pub module
 
+import ./path as paths
 import ./plan as plans
+import ./ranking
+
+pub type Trial = paths.Trial
+
+pub type Score = ranking.Score
 
 pub type Plan = plans.Plan
 pub type Goal = plans.Goal
 pub type Fraction = plans.Fraction
 pub type PlanError = plans.PlanError
+pub type Job = paths.Job
+pub type Path = paths.Path
+
+// What to do next. After `wait`, ask again once a running job has been reported.
+pub type Step = run(Job) | wait | done(Ending)
+
+// Why a search is over: a job is due that the budget can't cover, or no job is due at all.
+pub type Ending = out_of_budget | out_of_candidates
+
+pub type ReportError = not_running | bad_effort | not_a_number
+
+pub ReportError is Shown {
+  fn text(self) -> Text {
+    match self {
+      :not_running => "that job isn't running: it has already ended, or was never handed out"
+      :bad_effort => "the effort used must be between 0 and the job's cost"
+      :not_a_number => "a score can't be NaN"
+    }
+  }
+}
+
+pub type Scheduler<Candidate: Owned> {
+  pub readonly plan: Plan,
+  pub readonly candidates: List<Candidate>,
+
+  // Each candidate's path up the rungs, by its id.
+  pub readonly paths: List<Path>,
+
+  // The effort that has been charged for jobs that have ended.
+  pub readonly spent: Int = 0,
+
+  // The effort that's held for jobs that are running.
+  pub readonly reserved: Int = 0,
+}
+
+// Candidates are started in the order given, and each one's id is its position in the list.
+pub fn Scheduler.new(take candidates: List<Candidate>, take plan: Plan) -> Scheduler<Candidate>
+    fails PlanError {
+  plan.validate()
+  Scheduler { paths: List.filled(candidates.size, Path.new()), plan, candidates }
+}
+
+// The effort that's neither spent nor reserved.
+pub fn Scheduler.available(self) -> Int { @plan.budget - @spent - @reserved }
+
+// Hands out a job, and reserves its cost.
+pub fn Scheduler.next(edit self) -> Step {
+  step = @choose()
+  if step is :run(job) {
+    @paths[job.candidate].start(job)
+    @reserved += job.cost()
+  }
+
+  step
+}
+
+fn Scheduler.choose(self) -> Step {
+  candidate = @paths.find_where(path => path.is_ready_for(0))
+  if candidate is some(id) {
+    job = Job { candidate: id, rung: 0, from: @plan.head_start(0), to: @plan.rungs[0] }
+    if job.cost() <= @available() { return :run(job) }
+  }
+
+  if @reserved > 0 { return :wait }
+  :done(if candidate is none { :out_of_candidates } else { :out_of_budget })
+}
+
+// Records a job's score. The job is charged its whole cost, unless `used` says that it took less.
+// A report that's refused changes nothing, so the job is still running if it was before.
+pub fn Scheduler.report(edit self, job: Job, score: F64, used: Int? = none) fails ReportError {
+  if not @is_running(job) { fail :not_running }
+  charge = used else job.cost()
+  if not 0 <= charge <= job.cost() { fail :bad_effort }
+  valid_score = Score.of(score) else fail :not_a_number
+
+  @paths[job.candidate].finish(Trial { job, score: valid_score, used: charge })
+  @reserved -= job.cost()
+  @spent += charge
+}
+
+// Whether this job has been handed out and hasn't ended.
+pub fn Scheduler.is_running(self, job: Job) -> Bool {
+  @paths.get(job.candidate) is some(path) and path.running == job
+}

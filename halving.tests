@@ -1,0 +1,65 @@
+fn plan_with(budget: Int) -> Plan { Plan { budget, rungs: [2, 6, 18], goal: :highest } }
+
+// The candidates are their own ids.
+fn search(count: Size, take plan: Plan) -> Scheduler<Int> {
+  Scheduler(List.filled_by(count, id => id), plan)
+}
+
+fn Scheduler.next_job(edit self) -> Job {
+  :run(job) = @next() else panic("the test expects a job")
+  job
+}
+
+expect search(3, plan_with(-1)) fails :negative_budget
+
+test "candidates start in order, without waiting for each other" {
+  var scheduler = Scheduler<Text>.new(["oak", "ash"], plan_with(100))
+  expect scheduler.next() == :run(Job { candidate: 0, rung: 0, from: 0, to: 2 })
+  expect scheduler.candidates[scheduler.next_job().candidate] == "ash"
+  expect scheduler.next() == :wait
+  expect (scheduler.spent, scheduler.reserved, scheduler.available()) == (0, 4, 96)
+}
+
+test "a search with no candidates or no budget is over at once" {
+  var empty = search(0, plan_with(100)), poor = search(3, plan_with(1))
+  expect empty.next() == :done(:out_of_candidates)
+  expect poor.next() == :done(:out_of_budget)
+}
+
+test "running jobs count against the budget, which can be used to the last unit" {
+  var scheduler = search(3, plan_with(4))
+  first = scheduler.next_job()
+  second = scheduler.next_job()
+  expect scheduler.next() == :wait
+
+  scheduler.report(second, 0.5)
+  scheduler.report(first, 0.25)
+  expect scheduler.next() == :done(:out_of_budget)
+  expect (scheduler.spent, scheduler.reserved) == (4, 0)
+  expect scheduler.paths.map(path => path.scores) == [[0.25], [0.5], []]
+}
+
+test "effort that a trial didn't use goes back to the budget" {
+  var scheduler = search(2, plan_with(3))
+  job = scheduler.next_job()
+  expect scheduler.next() == :wait
+
+  scheduler.report(job, 0.5, used: 1)
+  expect scheduler.paths[0].spent() == 1
+  expect scheduler.next_job().candidate == 1
+}
+
+test "a report that's refused changes nothing" {
+  var scheduler = search(3, plan_with(100))
+  ended = scheduler.next_job()
+  scheduler.report(ended, 0.5)
+  job = scheduler.next_job()
+  before = copy scheduler
+
+  expect scheduler.report(ended, 0.9) fails :not_running
+  expect scheduler.report(Job { ..job, candidate: each(2, 99) }, 0.9) fails :not_running
+  expect scheduler.report(Job { ..job, to: 1 }, 0.9) fails :not_running
+  expect scheduler.report(job, 0.9, used: each(-1, 3)) fails :bad_effort
+  expect scheduler.report(job, 0.0 / 0.0) fails :not_a_number
+  expect scheduler == before
+}

@@ -1,0 +1,63 @@
+// One candidate's way up the rungs.
+
+import ./ranking { Score }
+
+// A piece of work for the caller: take a candidate from one total of effort to another, and then
+// score it. A job is plain data, so it can be sent to a worker and rebuilt from the reply.
+pub data Job {
+  // The candidate's id, which is its position in the list that the scheduler was given.
+  candidate: Size,
+
+  // Rungs are counted from 0.
+  rung: Size,
+
+  // The effort that the candidate already has behind it. It's 0 if the trial starts afresh.
+  from: Int,
+
+  // The effort at which the trial has to stop.
+  to: Int,
+} where 0 <= from < to
+
+// The effort that's reserved for this job, which is the most that it may use.
+pub fn Job.cost(self) -> Int { @to - @from }
+
+// A job that has ended, and the effort that it was charged.
+pub data Trial { job: Job, score: Score, used: Int }
+
+pub type Path {
+  // The candidate's score on each rung that it has completed.
+  pub readonly scores: List<Score> = [],
+
+  // The jobs that have ended, oldest first.
+  pub readonly trials: List<Trial> = [],
+  pub readonly running: Job? = none,
+}
+
+internal fn Path.new() -> Path { Path {} }
+
+// The effort that this candidate has been charged.
+pub fn Path.spent(self) -> Int { @trials.sum(trial => trial.used) }
+
+// The effort that's held for this candidate's running job.
+pub fn Path.reserved(self) -> Int {
+  if @running is some(job) { job.cost() } else { 0 }
+}
+
+// Whether the candidate is idle, and this rung is its next one.
+internal fn Path.is_ready_for(self, rung: Size) -> Bool {
+  @scores.size == rung and @running is none
+}
+
+internal fn Path.start(edit self, job: Job) {
+  require @is_ready_for(job.rung)
+
+  @running = job
+}
+
+internal fn Path.finish(edit self, trial: Trial) {
+  require @running == trial.job
+
+  @running = none
+  @trials.push(trial)
+  @scores.push(trial.score)
+}
