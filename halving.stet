@@ -8,7 +8,7 @@ pub module
 
 import ./path as paths
 import ./plan as plans
-import ./ranking
+import ./ranking { Entry, Ranking }
 
 pub type Trial = paths.Trial
 
@@ -46,6 +46,9 @@ pub type Scheduler<Candidate: Owned> {
   // Each candidate's path up the rungs, by its id.
   pub readonly paths: List<Path>,
 
+  // The scores that have been reported on each rung.
+  rankings: List<Ranking>,
+
   // The effort that has been charged for jobs that have ended.
   pub readonly spent: Int = 0,
 
@@ -57,13 +60,18 @@ pub type Scheduler<Candidate: Owned> {
 pub fn Scheduler.new(take candidates: List<Candidate>, take plan: Plan) -> Scheduler<Candidate>
     fails PlanError {
   plan.validate()
-  Scheduler { paths: List.filled(candidates.size, Path.new()), plan, candidates }
+  Scheduler {
+    paths: List.filled(candidates.size, Path.new()),
+    rankings: List.filled(plan.rungs.size, Ranking(plan.goal)),
+    plan,
+    candidates,
+  }
 }
 
 // The effort that's neither spent nor reserved.
 pub fn Scheduler.available(self) -> Int { @plan.budget - @spent - @reserved }
 
-// Hands out a job, and reserves its cost.
+// Hands out a job and reserves its cost: a promotion if one is due, or else a new candidate.
 pub fn Scheduler.next(edit self) -> Step {
   step = @choose()
   if step is :run(job) {
@@ -74,15 +82,27 @@ pub fn Scheduler.next(edit self) -> Step {
   step
 }
 
+// Higher rungs come first, so the best candidates don't queue behind new ones. If the budget can't
+// cover a rung's job, a cheaper one on a lower rung may still fit.
 fn Scheduler.choose(self) -> Step {
-  candidate = @paths.find_where(path => path.is_ready_for(0))
-  if candidate is some(id) {
-    job = Job { candidate: id, rung: 0, from: @plan.head_start(0), to: @plan.rungs[0] }
+  var ending = Ending.out_of_candidates
+  for rung in reverse 0..@plan.rungs.size {
+    candidate = @first_due(rung) else continue
+    job = Job { candidate, rung, from: @plan.head_start(rung), to: @plan.rungs[rung] }
     if job.cost() <= @available() { return :run(job) }
+    ending = :out_of_budget
   }
 
-  if @reserved > 0 { return :wait }
-  :done(if candidate is none { :out_of_candidates } else { :out_of_budget })
+  if @reserved > 0 { :wait } else { :done(ending) }
+}
+
+// The candidate that has the best right to a job on this rung, if any has.
+fn Scheduler.first_due(self, rung: Size) -> Size? {
+  if rung == 0 { return @paths.find_where(path => path.is_ready_for(0)) }
+
+  below = @rankings[rung - 1]
+  top = below.entries[..below.top_size(@plan.top)]
+  top.first_where(entry => @paths[entry.candidate].is_ready_for(rung))?.candidate
 }
 
 // Records a job's score. The job is charged its whole cost, unless `used` says that it took less.
@@ -94,6 +114,7 @@ pub fn Scheduler.report(edit self, job: Job, score: F64, used: Int? = none) fail
   valid_score = Score.of(score) else fail :not_a_number
 
   @paths[job.candidate].finish(Trial { job, score: valid_score, used: charge })
+  @rankings[job.rung].add(Entry { candidate: job.candidate, score: valid_score })
   @reserved -= job.cost()
   @spent += charge
 }

@@ -10,6 +10,13 @@ fn Scheduler.next_job(edit self) -> Job {
   job
 }
 
+// Takes a job for each score, and only then reports them.
+fn Scheduler.run_batch(edit self, scores: [F64]) {
+  var jobs = List<Job>()
+  for _ in scores { jobs.push(@next_job()) }
+  for at, job in jobs { @report(job, scores[at]) }
+}
+
 expect search(3, plan_with(-1)) fails :negative_budget
 
 test "candidates start in order, without waiting for each other" {
@@ -62,4 +69,61 @@ test "a report that's refused changes nothing" {
   expect scheduler.report(job, 0.9, used: each(-1, 3)) fails :bad_effort
   expect scheduler.report(job, 0.0 / 0.0) fails :not_a_number
   expect scheduler == before
+}
+
+test "the best of three is promoted before anyone new starts, and only once" {
+  var scheduler = search(9, plan_with(100))
+  scheduler.run_batch([0.1, 0.9, 0.5])
+  promotion = scheduler.next_job()
+  expect promotion == Job { candidate: 1, rung: 1, from: 2, to: 6 }
+  expect scheduler.next_job().candidate == 3
+
+  scheduler.report(promotion, 0.95)
+  expect scheduler.next_job().candidate == 4
+}
+
+test "a plan can prefer low scores, and pay for each rung in full" {
+  var scheduler = search(9, Plan { ..plan_with(100), goal: :lowest, resumes: false })
+  scheduler.run_batch([0.1, 0.9, 0.5])
+  expect scheduler.next_job() == Job { candidate: 0, rung: 1, from: 0, to: 6 }
+  expect scheduler.reserved == 6
+}
+
+test "a slow trial holds nobody up, and can still earn a promotion" {
+  var scheduler = search(4, plan_with(100))
+  slow = scheduler.next_job()
+  scheduler.run_batch([0.1, 0.2, 0.3])
+  expect scheduler.next_job().candidate == 3
+  expect scheduler.next() == :wait
+
+  scheduler.report(slow, 0.9)
+  expect scheduler.next_job() == Job { candidate: 0, rung: 1, from: 2, to: 6 }
+}
+
+test "a candidate that drops out of the top waits until the top has grown" {
+  var scheduler = search(6, plan_with(100))
+  late = scheduler.next_job()
+  scheduler.run_batch([0.1, 0.2, 0.3])
+  scheduler.report(late, 0.9)
+  expect scheduler.next_job().candidate == 0
+
+  scheduler.run_batch([0.0, 0.0])
+  expect scheduler.next_job() == Job { candidate: 3, rung: 1, from: 2, to: 6 }
+}
+
+test "a promotion that the budget can't cover makes way for a cheaper job" {
+  var scheduler = search(4, plan_with(9))
+  scheduler.run_batch([0.1, 0.2, 0.3])
+  job = scheduler.next_job()
+  expect job == Job { candidate: 3, rung: 0, from: 0, to: 2 }
+
+  scheduler.report(job, 0.0)
+  expect scheduler.next() == :done(:out_of_budget)
+}
+
+test "nobody is promoted from a rung that's too small, or from the last one" {
+  var pair = search(2, plan_with(100)), flat = search(3, Plan { ..plan_with(100), rungs: [2] })
+  pair.run_batch([0.1, 0.2])
+  flat.run_batch([0.1, 0.2, 0.3])
+  expect pair.next() == :done(:out_of_candidates) and flat.next() == :done(:out_of_candidates)
 }
