@@ -19,6 +19,7 @@ pub type Goal = plans.Goal
 pub type Fraction = plans.Fraction
 pub type PlanError = plans.PlanError
 pub type Job = paths.Job
+pub type Outcome = paths.Outcome
 pub type Path = paths.Path
 
 // What to do next. After `wait`, ask again once a running job has been reported.
@@ -88,7 +89,14 @@ fn Scheduler.choose(self) -> Step {
   var ending = Ending.out_of_candidates
   for rung in reverse 0..@plan.rungs.size {
     candidate = @first_due(rung) else continue
-    job = Job { candidate, rung, from: @plan.head_start(rung), to: @plan.rungs[rung] }
+    job = Job {
+      candidate,
+      rung,
+      from: @plan.head_start(rung),
+      to: @plan.rungs[rung],
+      retry: @paths[candidate].crashes,
+    }
+
     if job.cost() <= @available() { return :run(job) }
     ending = :out_of_budget
   }
@@ -96,27 +104,42 @@ fn Scheduler.choose(self) -> Step {
   if @reserved > 0 { :wait } else { :done(ending) }
 }
 
-// The candidate that has the best right to a job on this rung, if any has.
+// The candidate that has the best right to a job on this rung, if any has. A retry gets no
+// special treatment, so a candidate that has dropped out of the top since it crashed has to wait.
 fn Scheduler.first_due(self, rung: Size) -> Size? {
-  if rung == 0 { return @paths.find_where(path => path.is_ready_for(0)) }
+  if rung == 0 {
+    return @paths.find_where(path => path.is_ready_for(0, @plan.retries))
+  }
 
   below = @rankings[rung - 1]
   top = below.entries[..below.top_size(@plan.top)]
-  top.first_where(entry => @paths[entry.candidate].is_ready_for(rung))?.candidate
+  top.first_where(entry => @paths[entry.candidate].is_ready_for(rung, @plan.retries))?.candidate
 }
 
 // Records a job's score. The job is charged its whole cost, unless `used` says that it took less.
 // A report that's refused changes nothing, so the job is still running if it was before.
 pub fn Scheduler.report(edit self, job: Job, score: F64, used: Int? = none) fails ReportError {
-  if not @is_running(job) { fail :not_running }
-  charge = used else job.cost()
-  if not 0 <= charge <= job.cost() { fail :bad_effort }
   valid_score = Score.of(score) else fail :not_a_number
+  @settle(Trial { job, outcome: :scored(valid_score), used: used else job.cost() })
+}
 
-  @paths[job.candidate].finish(Trial { job, score: valid_score, used: charge })
-  @rankings[job.rung].add(Entry { candidate: job.candidate, score: valid_score })
+// Records that a job ended without a score, or that you've given up on it. Nobody can tell how far
+// it got, so it's charged its whole cost, unless `used` says that it took less.
+pub fn Scheduler.report_crash(edit self, job: Job, used: Int? = none) fails ReportError {
+  @settle(Trial { job, outcome: :crashed, used: used else job.cost() })
+}
+
+fn Scheduler.settle(edit self, trial: Trial) fails ReportError {
+  job = trial.job
+  if not @is_running(job) { fail :not_running }
+  if not 0 <= trial.used <= job.cost() { fail :bad_effort }
+
+  @paths[job.candidate].finish(trial)
   @reserved -= job.cost()
-  @spent += charge
+  @spent += trial.used
+  if trial.outcome is :scored(score) {
+    @rankings[job.rung].add(Entry { candidate: job.candidate, score })
+  }
 }
 
 // Whether this job has been handed out and hasn't ended.

@@ -68,6 +68,8 @@ test "a report that's refused changes nothing" {
   expect scheduler.report(Job { ..job, to: 1 }, 0.9) fails :not_running
   expect scheduler.report(job, 0.9, used: each(-1, 3)) fails :bad_effort
   expect scheduler.report(job, 0.0 / 0.0) fails :not_a_number
+  expect scheduler.report_crash(ended) fails :not_running
+  expect scheduler.report_crash(job, used: each(-1, 3)) fails :bad_effort
   expect scheduler == before
 }
 
@@ -126,4 +128,50 @@ test "nobody is promoted from a rung that's too small, or from the last one" {
   pair.run_batch([0.1, 0.2])
   flat.run_batch([0.1, 0.2, 0.3])
   expect pair.next() == :done(:out_of_candidates) and flat.next() == :done(:out_of_candidates)
+}
+
+test "a crash is charged in full unless it says otherwise, and doesn't count toward its rung" {
+  var scheduler = search(4, plan_with(100))
+  scheduler.report_crash(scheduler.next_job())
+  scheduler.report_crash(scheduler.next_job(), used: 0)
+  expect (scheduler.spent, scheduler.reserved) == (2, 0)
+
+  scheduler.run_batch([0.1, 0.2])
+  expect scheduler.next() == :done(:out_of_candidates)
+}
+
+test "a retry replaces the crashed job, whose late score is refused" {
+  var scheduler = search(2, Plan { ..plan_with(100), retries: 1 })
+  lost = scheduler.next_job()
+  scheduler.report_crash(lost)
+  retry = scheduler.next_job()
+  expect retry == Job { ..lost, retry: 1 }
+  expect scheduler.report(lost, 0.9) fails :not_running
+
+  scheduler.report_crash(retry)
+  expect scheduler.next_job().candidate == 1
+}
+
+test "retries are counted afresh on each rung, and a candidate that runs out keeps its place" {
+  var scheduler = search(3, Plan { ..plan_with(100), retries: 1 })
+  scheduler.report_crash(scheduler.next_job())
+  scheduler.run_batch([0.9, 0.1, 0.2])
+  for retry in 0..2 {
+    job = scheduler.next_job()
+    expect job == Job { candidate: 0, rung: 1, from: 2, to: 6, retry }
+    scheduler.report_crash(job)
+  }
+
+  expect scheduler.next() == :done(:out_of_candidates)
+}
+
+test "a promotion isn't retried once its candidate has dropped out of the top" {
+  var scheduler = search(4, Plan { ..plan_with(100), retries: 1 })
+  late = scheduler.next_job()
+  scheduler.run_batch([0.1, 0.2, 0.3])
+  promotion = scheduler.next_job()
+  scheduler.report(late, 0.9)
+  scheduler.report_crash(promotion)
+  expect scheduler.next_job().candidate == 0
+  expect scheduler.next() == :wait
 }

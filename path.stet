@@ -16,13 +16,19 @@ pub data Job {
 
   // The effort at which the trial has to stop.
   to: Int,
+
+  // How many earlier tries on this rung have crashed. It tells a retry from the job that it
+  // replaces, so a late report from a worker that was given up on can't be mistaken for its own.
+  retry: Size = 0,
 } where 0 <= from < to
 
 // The effort that's reserved for this job, which is the most that it may use.
 pub fn Job.cost(self) -> Int { @to - @from }
 
+pub type Outcome = scored(Score) | crashed
+
 // A job that has ended, and the effort that it was charged.
-pub data Trial { job: Job, score: Score, used: Int }
+pub data Trial { job: Job, outcome: Outcome, used: Int }
 
 pub type Path {
   // The candidate's score on each rung that it has completed.
@@ -31,6 +37,9 @@ pub type Path {
   // The jobs that have ended, oldest first.
   pub readonly trials: List<Trial> = [],
   pub readonly running: Job? = none,
+
+  // How many jobs have crashed since the last score.
+  pub readonly crashes: Size = 0,
 }
 
 internal fn Path.new() -> Path { Path {} }
@@ -43,13 +52,13 @@ pub fn Path.reserved(self) -> Int {
   if @running is some(job) { job.cost() } else { 0 }
 }
 
-// Whether the candidate is idle, and this rung is its next one.
-internal fn Path.is_ready_for(self, rung: Size) -> Bool {
-  @scores.size == rung and @running is none
+// Whether the candidate is idle, this rung is its next one, and it has a try left there.
+internal fn Path.is_ready_for(self, rung: Size, retries: Int) -> Bool {
+  @scores.size == rung and @running is none and @crashes <= retries
 }
 
 internal fn Path.start(edit self, job: Job) {
-  require @is_ready_for(job.rung)
+  require @running is none, job.rung == @scores.size, job.retry == @crashes
 
   @running = job
 }
@@ -59,5 +68,11 @@ internal fn Path.finish(edit self, trial: Trial) {
 
   @running = none
   @trials.push(trial)
-  @scores.push(trial.score)
+  match trial.outcome {
+    :scored(score) => {
+      @scores.push(score)
+      @crashes = 0
+    }
+    :crashed => @crashes += 1
+  }
 }

@@ -24,9 +24,17 @@ pub data Plan {
   // Whether a promoted candidate carries on from where it was paused, and so only pays for the
   // extra effort. If not, every trial starts from nothing and pays for its whole rung.
   resumes: Bool = true,
+
+  // How many more tries a candidate gets on each rung, if its trial crashes.
+  retries: Int = 0,
 }
 
-pub type PlanError = negative_budget | no_rungs | rung_too_small(Int) | bad_fraction
+pub type PlanError =
+  | negative_budget
+  | no_rungs
+  | rung_too_small(Int)
+  | bad_fraction
+  | negative_retries
 
 pub PlanError is Shown {
   fn text(self) -> Text {
@@ -36,6 +44,7 @@ pub PlanError is Shown {
       :rung_too_small(0) => "rung 0 must allow some effort"
       :rung_too_small(rung) => "rung {rung} must allow more effort than the one below it"
       :bad_fraction => "the top fraction must be more than 0, and at most 1"
+      :negative_retries => "the number of retries can't be negative"
     }
   }
 }
@@ -48,6 +57,7 @@ internal spec fn Plan.is_valid(self) -> Bool {
     and (every effort in @rungs { effort > 0 })
     and (every rung in 1..@rungs.size { @rungs[rung - 1] < @rungs[rung] })
     and @top.is_valid()
+    and @retries >= 0
 }
 
 internal fn Plan.validate(self) fails PlanError {
@@ -61,6 +71,7 @@ internal fn Plan.validate(self) fails PlanError {
   }
 
   if not 0 < @top.numerator <= @top.denominator { fail :bad_fraction }
+  if @retries < 0 { fail :negative_retries }
 }
 
 // The effort that a candidate already has behind it when it begins a trial on this rung.

@@ -8,6 +8,7 @@ test "the smallest and the largest settings are accepted" {
 }
 
 expect Plan { ..sample(), budget: -1 }.validate() fails :negative_budget
+expect Plan { ..sample(), retries: -1 }.validate() fails :negative_retries
 expect Plan { ..sample(), rungs: [] }.validate() fails :no_rungs
 expect Plan { ..sample(), rungs: [0, 1] }.validate() fails :rung_too_small(0)
 expect Plan { ..sample(), rungs: [1, 3, 3] }.validate() fails :rung_too_small(2)
