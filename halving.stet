@@ -20,6 +20,7 @@ pub type Fraction = plans.Fraction
 pub type PlanError = plans.PlanError
 pub type Job = paths.Job
 pub type Outcome = paths.Outcome
+pub type Status = paths.Status
 pub type Path = paths.Path
 
 // What to do next. After `wait`, ask again once a running job has been reported.
@@ -27,6 +28,11 @@ pub type Step = run(Job) | wait | done(Ending)
 
 // Why a search is over: a job is due that the budget can't cover, or no job is due at all.
 pub type Ending = out_of_budget | out_of_candidates
+
+pub data Leader { candidate: Size, rung: Size, score: Score }
+
+// One line of the standings.
+pub data Standing { candidate: Size, status: Status, path: Path }
 
 pub type ReportError = not_running | bad_effort | not_a_number
 
@@ -42,7 +48,7 @@ pub ReportError is Shown {
 
 pub type Scheduler<Candidate: Owned> {
   pub readonly plan: Plan,
-  pub readonly candidates: List<Candidate>,
+  candidates: List<Candidate>,
 
   // Each candidate's path up the rungs, by its id.
   pub readonly paths: List<Path>,
@@ -67,6 +73,13 @@ pub fn Scheduler.new(take candidates: List<Candidate>, take plan: Plan) -> Sched
     plan,
     candidates,
   }
+}
+
+// The candidate with this id. It isn't a copy, so a trial can keep its checkpoint there.
+pub fn Scheduler.candidate(self, id: Size) -> edit Candidate {
+  require id < @candidates.size
+
+  @candidates[id]
 }
 
 // The effort that's neither spent nor reserved.
@@ -145,4 +158,44 @@ fn Scheduler.settle(edit self, trial: Trial) fails ReportError {
 // Whether this job has been handed out and hasn't ended.
 pub fn Scheduler.is_running(self, job: Job) -> Bool {
   @paths.get(job.candidate) is some(path) and path.running == job
+}
+
+// The best score on the highest rung that has any, or none before the first score. It still counts
+// if its candidate has since crashed on the rung above.
+pub fn Scheduler.leader(self) -> Leader? {
+  for rung in reverse 0..@rankings.size {
+    best = @rankings[rung].entries.first() else continue
+    return Leader { candidate: best.candidate, rung, score: best.score }
+  }
+
+  none
+}
+
+// Every candidate, with its path, starting with the leader. Those with a score on a higher rung
+// come first, and then those with a better score there. Those with no score come last, in order of
+// id.
+pub fn Scheduler.standings(self) -> List<Standing> {
+  var order = List<Size>()
+  for rung in reverse 0..@rankings.size {
+    for entry in @rankings[rung].entries {
+      if @paths[entry.candidate].scores.size == rung + 1 { order.push(entry.candidate) }
+    }
+  }
+
+  for candidate, path in @paths {
+    if path.scores.is_empty() { order.push(candidate) }
+  }
+
+  order.map(candidate => Standing {
+    candidate,
+    status: @status(candidate),
+    path: @paths[candidate],
+  })
+}
+
+// What the candidate with this id is doing.
+pub fn Scheduler.status(self, id: Size) -> Status {
+  require id < @paths.size
+
+  @paths[id].status(@plan)
 }

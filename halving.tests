@@ -22,7 +22,7 @@ expect search(3, plan_with(-1)) fails :negative_budget
 test "candidates start in order, without waiting for each other" {
   var scheduler = Scheduler<Text>.new(["oak", "ash"], plan_with(100))
   expect scheduler.next() == :run(Job { candidate: 0, rung: 0, from: 0, to: 2 })
-  expect scheduler.candidates[scheduler.next_job().candidate] == "ash"
+  expect scheduler.next_job().candidate == 1 and scheduler.candidate(1) == "ash"
   expect scheduler.next() == :wait
   expect (scheduler.spent, scheduler.reserved, scheduler.available()) == (0, 4, 96)
 }
@@ -174,4 +174,50 @@ test "a promotion isn't retried once its candidate has dropped out of the top" {
   scheduler.report_crash(promotion)
   expect scheduler.next_job().candidate == 0
   expect scheduler.next() == :wait
+}
+
+test "the leader is on the highest rung, however good the scores below it are" {
+  var scheduler = search(4, plan_with(100))
+  expect scheduler.leader() is none
+
+  scheduler.run_batch([0.1, 0.9, 0.5])
+  expect scheduler.leader() == Leader { candidate: 1, rung: 0, score: 0.9 }
+
+  scheduler.run_batch([-5.0, 100.0])
+  expect scheduler.leader() == Leader { candidate: 1, rung: 1, score: -5.0 }
+}
+
+test "a leader that crashes on the next rung keeps the score that it earned" {
+  var scheduler = search(3, plan_with(100))
+  scheduler.run_batch([0.1, 0.9, 0.5])
+  scheduler.report_crash(scheduler.next_job())
+  expect scheduler.leader() == Leader { candidate: 1, rung: 0, score: 0.9 }
+  expect scheduler.status(1) == :failed
+}
+
+test "the standings list everyone once, by rung and then by score" {
+  var scheduler = search(6, Plan { ..plan_with(100), rungs: [2, 6] })
+  scheduler.report_crash(scheduler.next_job())
+  scheduler.run_batch([0.1, 0.9, 0.5])
+  scheduler.run_batch([-5.0])
+  _ = scheduler.next_job()
+
+  rows = scheduler.standings().map(row => (row.candidate, row.status, row.path.scores))
+  expect rows == [
+    (2, :finished, [0.9, -5.0]),
+    (3, :paused, [0.5]),
+    (1, :paused, [0.1]),
+    (0, :failed, []),
+    (4, :running, []),
+    (5, :waiting, []),
+  ]
+}
+
+unique type Network { epochs: Int }
+
+test "a candidate needn't be copyable, and can be trained in place" {
+  var scheduler = Scheduler<Network>.new([Network { epochs: 0 }], plan_with(100))
+  job = scheduler.next_job()
+  scheduler.candidate(job.candidate).epochs += job.cost()
+  expect scheduler.candidate(0).epochs == 2
 }

@@ -1,5 +1,6 @@
 // One candidate's way up the rungs.
 
+import ./plan { Plan }
 import ./ranking { Score }
 
 // A piece of work for the caller: take a candidate from one total of effort to another, and then
@@ -30,6 +31,10 @@ pub type Outcome = scored(Score) | crashed
 // A job that has ended, and the effort that it was charged.
 pub data Trial { job: Job, outcome: Outcome, used: Int }
 
+// A candidate is `waiting` until its first score, and `paused` between rungs. It's `finished` once
+// it has a score on the last rung, and `failed` once it has crashed with no retry left.
+pub type Status = waiting | running | paused | finished | failed
+
 pub type Path {
   // The candidate's score on each rung that it has completed.
   pub readonly scores: List<Score> = [],
@@ -50,6 +55,13 @@ pub fn Path.spent(self) -> Int { @trials.sum(trial => trial.used) }
 // The effort that's held for this candidate's running job.
 pub fn Path.reserved(self) -> Int {
   if @running is some(job) { job.cost() } else { 0 }
+}
+
+internal fn Path.status(self, plan: Plan) -> Status {
+  if @running is not none { return :running }
+  if @crashes > plan.retries { return :failed }
+  if @scores.size == plan.rungs.size { return :finished }
+  if @scores.is_empty() { :waiting } else { :paused }
 }
 
 // Whether the candidate is idle, this rung is its next one, and it has a try left there.
