@@ -1,0 +1,168 @@
+// Plays random searches against a slow model, which keeps only a log of jobs and works everything
+// else out from it. It shares the package's plain data types, and calls none of its code.
+
+import halving { Fraction, Goal, Job, Leader, Plan, Scheduler, Status, Step }
+import random
+
+// A running job has no `used` yet, and one that crashed has no score.
+data Row { job: Job, used: Int? = none, score: F64? = none }
+data Model { count: Size, plan: Plan, log: List<Row> = [] }
+
+fn Model.spent(self) -> Int { @log.sum(row => row.used else 0) }
+
+fn Model.running(self) -> List<Job> { @log.filter(row => row.used is none).map(row => row.job) }
+
+fn Model.reserved(self) -> Int { @running().sum(job => job.to - job.from) }
+
+// The scores on a rung, best first.
+fn Model.ranked(self, rung: Size) -> List<Leader> {
+  sign = if @plan.goal is :highest { -1.0 } else { 1.0 }
+  @log
+    .filter(row => row.job.rung == rung)
+    .filter_map(row => some(Leader { candidate: row.job.candidate, rung, score: try row.score }))
+    .sorted_by(entry => (sign * entry.score, entry.candidate))
+}
+
+// Those who have earned a trial on this rung, best first.
+fn Model.qualified(self, rung: Size) -> List<Size> {
+  if rung == 0 { return List.filled_by(@count, id => id) }
+
+  below = @ranked(rung - 1)
+  var top = List<Size>()
+  for at, entry in below {
+    if (at + 1) * @plan.top.denominator <= below.size * @plan.top.numerator {
+      top.push(entry.candidate)
+    }
+  }
+
+  top
+}
+
+fn Model.next(edit self) -> Step {
+  var due = List<Job>()
+  for rung in reverse 0..@plan.rungs.size {
+    for candidate in @qualified(rung) {
+      tries = @log.filter(row => row.job.candidate == candidate and row.job.rung == rung)
+      if tries.size > @plan.retries { continue }
+      if tries.any(row => row.used is none or row.score is not none) { continue }
+
+      from = if rung > 0 and @plan.resumes { @plan.rungs[rung - 1] } else { 0 }
+      due.push(Job { candidate, rung, from, to: @plan.rungs[rung], retry: tries.size })
+    }
+  }
+
+  left = @plan.budget - @spent() - @reserved()
+  if due.first_where(job => job.to - job.from <= left) is some(job) {
+    @log.push(Row { job })
+    return :run(job)
+  }
+
+  if not @running().is_empty() { return :wait }
+  :done(if due.is_empty() { :out_of_candidates } else { :out_of_budget })
+}
+
+fn Model.end(edit self, job: Job, used: Int, score: F64?) {
+  for edit row in @log {
+    if row.job == job { row = Row { job, used, score } }
+  }
+}
+
+// Every score, from the highest rung down.
+fn Model.all_scores(self) -> List<Leader> {
+  List.filled_by(@plan.rungs.size, rung => @ranked(rung)).reversed().flat_map(scores => scores)
+}
+
+fn Model.order(self) -> List<Size> {
+  var order = List<Size>()
+  for entry in @all_scores() { _ = order.push_unique(entry.candidate) }
+  for id in 0..@count { _ = order.push_unique(id) }
+  order
+}
+
+fn Model.status(self, id: Size) -> Status {
+  rows = @log.filter(row => row.job.candidate == id)
+  last = rows.last() else return :waiting
+  if last.used is none { return :running }
+  if last.score is not none {
+    return if last.job.rung == @plan.rungs.size - 1 { :finished } else { :paused }
+  }
+
+  if rows.count(row => row.job.rung == last.job.rung) > @plan.retries { return :failed }
+  if last.job.rung == 0 { :waiting } else { :paused }
+}
+
+fn expect_same(scheduler: Scheduler<Int>, model: Model) {
+  expect (scheduler.spent, scheduler.reserved) == (model.spent(), model.reserved())
+  expect scheduler.spent + scheduler.reserved <= model.plan.budget
+  expect scheduler.leader() == model.all_scores().first()
+
+  standings = scheduler.standings()
+  expect standings.map(row => row.candidate) == model.order()
+  for standing in standings {
+    ended =
+      model.log.filter(row => row.job.candidate == standing.candidate and row.used is not none)
+    expect standing.status == model.status(standing.candidate)
+    expect standing.path.scores.map(score => F64(score)) == ended.filter_map(row => row.score)
+    expect ended == standing.path.trials.map(trial => Row {
+      job: trial.job,
+      used: trial.used,
+      score: if trial.outcome is :scored(score) { score } else { none },
+    })
+  }
+}
+
+// Rungs may be close together, so a promotion sometimes costs less than a new candidate.
+fn random_plan(edit rng: random.Rng) -> Plan {
+  var rungs: List<Int> = [1 + rng.below(3)]
+  for at in 0..rng.below(4) { rungs.push(rungs[at] + 1 + rng.below(5)) }
+
+  denominator = 1 + rng.below(5)
+  Plan {
+    budget: rng.below(150),
+    rungs,
+    goal: Goal.all[rng.below(2)],
+    top: Fraction { numerator: 1 + rng.below(denominator), denominator },
+    resumes: rng.chance(0.5),
+    retries: rng.below(3),
+  }
+}
+
+// There are few scores to choose from, so ties are common.
+fn end_a_job(edit scheduler: Scheduler<Int>, edit model: Model, edit rng: random.Rng) {
+  job = rng.choice(model.running()) else return
+  cost = job.to - job.from
+  used: Int? = if rng.chance(0.3) { rng.below(cost + 1) } else { none }
+  score: F64? = if rng.chance(0.8) { F64(rng.below(9) - 4) } else { none }
+  if score is some(value) {
+    scheduler.report(job, value, used)
+  } else {
+    scheduler.report_crash(job, used)
+  }
+
+  model.end(job, used else cost, score)
+}
+
+test "a search agrees with the model at every step, to its end" (seed: u64) {
+  var rng = random.new(seed)
+  var model = Model { count: rng.below(20), plan: random_plan(edit rng) }
+  var scheduler = Scheduler<Int>.new(List.filled(model.count, 0), model.plan)
+  eagerness = 0.2 + 0.6 * rng.float()
+
+  loop {
+    if rng.chance(eagerness) {
+      step = scheduler.next()
+      expect step == model.next()
+      if step is :done(_) { break }
+    } else {
+      end_a_job(edit scheduler, edit model, edit rng)
+    }
+
+    // A job that has ended can't be reported again, even while its retry is running.
+    if rng.choice(model.log) is some(row) and row.used is not none {
+      expect scheduler.report(row.job, 9.0) fails :not_running
+      expect scheduler.report_crash(row.job) fails :not_running
+    }
+
+    expect_same(scheduler, model)
+  }
+}
