@@ -1,0 +1,32 @@
+import system { FakeLog, FakeStdout }
+
+test "the demo lists every candidate, and names a leader that reached the last rung" {
+  var stdout = FakeStdout.new()
+  code = with Console = edit stdout, Log = FakeLog.new() { main() }
+  expect code == 0
+
+  output = stdout.out.utf8_lossy()
+  lines = output.lines()
+  expect lines.size == 1 + 81 + 3
+  expect lines[1].contains("finished") and output.contains("crashed")
+  expect lines[84].starts_with("The leader is {lines[1].trim().cut(' ').0},")
+}
+
+test "workers that run at the same time finish the search, within its budget" {
+  // Starting all 27 candidates would take 540 steps.
+  budget = each(500, 100_000)
+  plan = Plan { budget, rungs: [20, 60, 180], goal: :lowest, retries: 1 }
+  with Search = Tuning { scheduler: Scheduler(candidates()[..27], plan) } {
+    simulate(() => tasks.each_index(8, _ => work()))
+    expect Search.next() == :done(if budget == 500 { :out_of_budget } else { :out_of_candidates })
+
+    scheduler = Search.scheduler
+    expect scheduler.reserved == 0 and scheduler.spent <= budget
+    expect scheduler.spent
+      == scheduler.paths.sum(path => path.trials.sum(trial => trial.job.cost()))
+    for path in scheduler.paths {
+      scored = path.trials.filter(trial => trial.outcome is :scored(_))
+      expect scored.map(trial => trial.job.rung) == List.filled_by(scored.size, rung => rung)
+    }
+  }
+}
