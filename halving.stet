@@ -62,10 +62,22 @@ pub type Scheduler<Candidate: Owned> {
   // The effort that's held for jobs that are running.
   pub readonly reserved: Int = 0,
 }
+  claim @plan.is_valid() and @paths.size == @candidates.size and @rankings.size == @plan.rungs.size
+
+  // The budget is never exceeded, and the two totals are those of everyone's jobs.
+  claim @spent >= 0 and @reserved >= 0 and @spent + @reserved <= @plan.budget
+  claim @spent == @paths.sum(path => path.trials.sum(trial => trial.used))
+  claim @reserved == @paths.sum(path => path.reserved())
+  claim every pub method except [candidate] { @plan == old @plan }
 
 // Candidates are started in the order given, and each one's id is its position in the list.
 pub fn Scheduler.new(take candidates: List<Candidate>, take plan: Plan) -> Scheduler<Candidate>
     fails PlanError {
+  claim succeeds == (old plan).is_valid()
+  claim if succeeds {
+    result.plan == old plan and result.spent == 0 and result.reserved == 0
+  }
+
   plan.validate()
   Scheduler {
     paths: List.filled(candidates.size, Path.new()),
@@ -87,6 +99,11 @@ pub fn Scheduler.available(self) -> Int { @plan.budget - @spent - @reserved }
 
 // Hands out a job and reserves its cost: a promotion if one is due, or else a new candidate.
 pub fn Scheduler.next(edit self) -> Step {
+  // A job's cost is reserved, and nothing else changes the totals.
+  claim @spent == old @spent
+  claim @reserved == old @reserved + if result is :run(job) { job.to - job.from } else { 0 }
+  claim if result is :run(job) { @is_running(job) } else { identical(self, old self) }
+
   step = @choose()
   if step is :run(job) {
     @paths[job.candidate].start(job)
@@ -132,6 +149,10 @@ fn Scheduler.first_due(self, rung: Size) -> Size? {
 // Records a job's score. The job is charged its whole cost, unless `used` says that it took less.
 // A report that's refused changes nothing, so the job is still running if it was before.
 pub fn Scheduler.report(edit self, job: Job, score: F64, used: Int? = none) fails ReportError {
+  claim succeeds == ((old self).accepts(job, used) and not score.is_nan())
+  claim if fails { identical(self, old self) }
+  claim if succeeds { @has_ended(old self, job, :scored(score), used) }
+
   valid_score = Score.of(score) else fail :not_a_number
   @settle(Trial { job, outcome: :scored(valid_score), used: used else job.cost() })
 }
@@ -139,6 +160,10 @@ pub fn Scheduler.report(edit self, job: Job, score: F64, used: Int? = none) fail
 // Records that a job ended without a score, or that you've given up on it. Nobody can tell how far
 // it got, so it's charged its whole cost, unless `used` says that it took less.
 pub fn Scheduler.report_crash(edit self, job: Job, used: Int? = none) fails ReportError {
+  claim succeeds == (old self).accepts(job, used)
+  claim if fails { identical(self, old self) }
+  claim if succeeds { @has_ended(old self, job, :crashed, used) }
+
   @settle(Trial { job, outcome: :crashed, used: used else job.cost() })
 }
 
@@ -198,4 +223,34 @@ pub fn Scheduler.status(self, id: Size) -> Status {
   require id < @paths.size
 
   @paths[id].status(@plan)
+}
+
+// The claims above are written in terms of these definitions, which are never compiled.
+
+// Whether a report is for a running job, and says that it used no more than it was given.
+spec fn Scheduler.accepts(self, job: Job, used: Int?) -> Bool {
+  job.candidate < @paths.size
+    and @paths[job.candidate].running == job
+    and if used is some(effort) { 0 <= effort <= job.to - job.from }
+}
+
+// Whether the job has been charged and added to its candidate's path, and no other path has
+// changed.
+spec fn Scheduler.has_ended(
+  self,
+  before: Scheduler<Candidate>,
+  job: Job,
+  outcome: Outcome,
+  used: Int?,
+) -> Bool {
+  cost = job.to - job.from
+  trial = Trial { job, outcome, used: used else cost }
+  path = @paths.get(job.candidate) else return false
+
+  @spent == before.spent + trial.used
+    and @reserved == before.reserved - cost
+    and job.candidate < before.paths.size
+    and identical(@paths, before.paths.with_item_at(job.candidate, path))
+    and identical(path.trials, before.paths[job.candidate].trials + [trial])
+    and path.running is none
 }
