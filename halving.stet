@@ -78,6 +78,10 @@ pub fn Scheduler.new(take candidates: List<Candidate>, take plan: Plan) -> Sched
     result.plan == old plan and result.spent == 0 and result.reserved == 0
   }
 
+  claim if succeeds {
+    every path in result.paths { path.trials.is_empty() and path.scores.is_empty() }
+  }
+
   plan.validate()
   Scheduler {
     paths: List.filled(candidates.size, Path.new()),
@@ -102,7 +106,20 @@ pub fn Scheduler.next(edit self) -> Step {
   // A job's cost is reserved, and nothing else changes the totals.
   claim @spent == old @spent
   claim @reserved == old @reserved + if result is :run(job) { job.to - job.from } else { 0 }
-  claim if result is :run(job) { @is_running(job) } else { identical(self, old self) }
+  claim if result is :run(job) { @has_started(old self, job) } else { identical(self, old self) }
+
+  // A job is for its candidate's next rung, and gives the effort that the plan says.
+  claim if result is :run(job) {
+    job.rung == (old @paths)[job.candidate].scores.size
+      and job.to == @plan.rungs[job.rung]
+      and job.from == if @plan.resumes and job.rung > 0 { @plan.rungs[job.rung - 1] } else { 0 }
+  }
+
+  // Nobody is given a rung twice, except as a retry that the plan allows after a crash.
+  claim if result is :run(job) {
+    earlier = (old @paths)[job.candidate].trials.filter(trial => trial.job.rung == job.rung)
+    earlier.size == job.retry <= @plan.retries and earlier.all(trial => trial.outcome is :crashed)
+  }
 
   step = @choose()
   if step is :run(job) {
@@ -234,6 +251,18 @@ spec fn Scheduler.accepts(self, job: Job, used: Int?) -> Bool {
     and if used is some(effort) { 0 <= effort <= job.to - job.from }
 }
 
+// Whether the job's candidate was idle and is now running it, and no other path has changed.
+spec fn Scheduler.has_started(self, before: Scheduler<Candidate>, job: Job) -> Bool {
+  path = @paths.get(job.candidate) else return false
+  earlier = before.paths.get(job.candidate) else return false
+
+  identical(@paths, before.paths.with_item_at(job.candidate, path))
+    and earlier.running is none
+    and path.running == job
+    and identical(path.trials, earlier.trials)
+    and identical(path.scores, earlier.scores)
+}
+
 // Whether the job has been charged and added to its candidate's path, and no other path has
 // changed.
 spec fn Scheduler.has_ended(
@@ -246,11 +275,15 @@ spec fn Scheduler.has_ended(
   cost = job.to - job.from
   trial = Trial { job, outcome, used: used else cost }
   path = @paths.get(job.candidate) else return false
+  earlier = before.paths.get(job.candidate) else return false
 
   @spent == before.spent + trial.used
     and @reserved == before.reserved - cost
-    and job.candidate < before.paths.size
     and identical(@paths, before.paths.with_item_at(job.candidate, path))
-    and identical(path.trials, before.paths[job.candidate].trials + [trial])
+    and identical(path.trials, earlier.trials + [trial])
+    and identical(
+      path.scores,
+      earlier.scores + if outcome is :scored(score) { [score] } else { [] },
+    )
     and path.running is none
 }

@@ -46,6 +46,16 @@ pub type Path {
   // How many jobs have crashed since the last score.
   pub readonly crashes: Size = 0,
 }
+  // The rungs are climbed one at a time, and a rung that gave a score is left behind for good.
+  claim if @running is some(job) { job.rung == @scores.size and job.retry == @crashes }
+  claim every trial in @trials {
+    match trial.outcome {
+      :scored(score) => identical(@scores.get(trial.job.rung), some(score))
+      :crashed => trial.job.rung <= @scores.size
+    }
+  }
+
+  claim @crashes == @trials.count(trial => trial.job.rung == @scores.size)
 
 internal fn Path.new() -> Path { Path {} }
 
