@@ -6,6 +6,8 @@
 
 pub module
 
+part proofs/rankings
+
 import ./path as paths
 import ./plan as plans
 import ./ranking { Entry, Ranking }
@@ -68,6 +70,12 @@ pub type Scheduler<Candidate: Owned> {
   claim @spent >= 0 and @reserved >= 0 and @spent + @reserved <= @plan.budget
   claim @spent == @paths.sum(path => path.trials.sum(trial => trial.used))
   claim @reserved == @paths.sum(path => path.reserved())
+
+  // Each rung's ranking holds the scores that were reported on that rung, and no others.
+  claim every rung, ranked in @rankings {
+    ranked.goal == @plan.goal and is_ranking_of(ranked, @paths, rung)
+  }
+
   claim every pub method except [candidate] { @plan == old @plan }
 
 // Candidates are started in the order given, and each one's id is its position in the list.
@@ -121,9 +129,15 @@ pub fn Scheduler.next(edit self) -> Step {
     earlier.size == job.retry <= @plan.retries and earlier.all(trial => trial.outcome is :crashed)
   }
 
+  // A candidate is only promoted, or retried above rung 0, while it's in the top of the rung below.
+  claim if result is :run(job) and job.rung > 0 {
+    (old self).is_in_top(job.candidate, job.rung - 1)
+  }
+
   step = @choose()
   if step is :run(job) {
     @paths[job.candidate].start(job)
+    proof other_rankings_stand(@rankings, old @paths, job.candidate, @paths[job.candidate])
     @reserved += job.cost()
   }
 
@@ -154,12 +168,16 @@ fn Scheduler.choose(self) -> Step {
 // The candidate that has the best right to a job on this rung, if any has. A retry gets no
 // special treatment, so a candidate that has dropped out of the top since it crashed has to wait.
 fn Scheduler.first_due(self, rung: Size) -> Size? {
+  require rung < @rankings.size
+  claim if result is some(id) { @is_due(id, rung) }
+
   if rung == 0 {
     return @paths.find_where(path => path.is_ready_for(0, @plan.retries))
   }
 
   below = @rankings[rung - 1]
   top = below.entries[..below.top_size(@plan.top)]
+  proof positions_are_ranks(below, @paths, rung - 1)
   top.first_where(entry => @paths[entry.candidate].is_ready_for(rung, @plan.retries))?.candidate
 }
 
@@ -189,12 +207,23 @@ fn Scheduler.settle(edit self, trial: Trial) fails ReportError {
   if not @is_running(job) { fail :not_running }
   if not 0 <= trial.used <= job.cost() { fail :bad_effort }
 
+  spec before = self
   @paths[job.candidate].finish(trial)
   @reserved -= job.cost()
   @spent += trial.used
   if trial.outcome is :scored(score) {
     @rankings[job.rung].add(Entry { candidate: job.candidate, score })
+    proof new_score_joins_ranking(
+      before.rankings[job.rung],
+      @rankings[job.rung],
+      before.paths,
+      @paths[job.candidate],
+      job.rung,
+      Entry { candidate: job.candidate, score },
+    )
   }
+
+  proof other_rankings_stand(before.rankings, before.paths, job.candidate, @paths[job.candidate])
 }
 
 // Whether this job has been handed out and hasn't ended.
@@ -286,4 +315,59 @@ spec fn Scheduler.has_ended(
       earlier.scores + if outcome is :scored(score) { [score] } else { [] },
     )
     and path.running is none
+}
+
+// Whether the candidate has earned a job on this rung, and is free to take it.
+spec fn Scheduler.is_due(self, id: Int, rung: Int) -> Bool {
+  path = @paths.get(id) else return false
+
+  path.running is none
+    and path.scores.size == rung
+    and path.crashes <= @plan.retries
+    and (rung == 0 or @is_in_top(id, rung - 1))
+}
+
+// Whether the candidate and those ahead of it make up no more than the top fraction of the rung.
+spec fn Scheduler.is_in_top(self, id: Int, rung: Int) -> Bool {
+  path = @paths.get(id) else return false
+  score = path.scores.get(rung) else return false
+
+  place = count_ahead(@paths, @plan.goal, rung, id, score) + 1
+  place * @plan.top.denominator <= count_scored(@paths, rung) * @plan.top.numerator
+}
+
+spec fn count_scored(all: [Path], rung: Int) -> Int { all.count(path => path.scores.size > rung) }
+
+// How many candidates have a score on this rung that ranks ahead of the given one.
+spec fn count_ahead(all: [Path], goal: Goal, rung: Int, id: Int, score: F64) -> Int {
+  range_list(0, all.size).count(other => is_ahead(all, goal, rung, other, id, score))
+}
+
+spec fn is_ahead(all: [Path], goal: Goal, rung: Int, other: Int, id: Int, score: F64) -> Bool {
+  path = all.get(other) else return false
+  theirs = path.scores.get(rung) else return false
+
+  if theirs == score {
+    other < id
+  } else if goal is :highest {
+    theirs > score
+  } else {
+    theirs < score
+  }
+}
+
+spec fn is_ranking_of(ranked: Ranking, all: [Path], rung: Int) -> Bool {
+  ranked.entries.size == count_scored(all, rung)
+    and (every entry in ranked.entries {
+      all.get(entry.candidate) is some(path) and identical(path.scores.get(rung), some(entry.score))
+    })
+    and (every id, path in all {
+      if path.scores.size > rung {
+        any entry in ranked.entries { entry.candidate == id }
+      }
+    })
+    and every pivot: Entry {
+      ranked.entries.count(entry => ranking.beats(ranked.goal, entry, pivot))
+        == count_ahead(all, ranked.goal, rung, pivot.candidate, pivot.score)
+    }
 }

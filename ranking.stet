@@ -9,9 +9,11 @@ pub type Score = F64 where not it.is_nan()
 pub data Entry { candidate: Size, score: Score }
 
 pub type Ranking { pub readonly goal: Goal, pub readonly entries: List<Entry> = [] }
-  // The best comes first.
+  // The best comes first, and nobody is ranked twice.
   claim every j, later in @entries {
-    every i in 0..j { not beats(@goal, later, @entries[i]) }
+    every i in 0..j {
+      beats(@goal, @entries[i], later) and @entries[i].candidate != later.candidate
+    }
   }
 
 pub fn Ranking.new(goal: Goal) -> Ranking { Ranking { goal } }
@@ -31,6 +33,8 @@ pub fn beats(goal: Goal, a: Entry, b: Entry) -> Bool {
 }
 
 pub fn Ranking.add(edit self, entry: Entry) {
+  proved require every other in @entries { other.candidate != entry.candidate }
+  claim @goal == old @goal
   claim is_permutation(@entries, old @entries + [entry])
 
   at = @entries.partition_point(other => beats(@goal, other, entry))
@@ -44,4 +48,14 @@ pub fn Ranking.top_size(self, top: Fraction) -> Size {
   claim result <= @entries.size
 
   Size(i128(@entries.size) * top.numerator / top.denominator)
+}
+
+// An entry's position is the number of entries that beat it.
+pub proof fn position_counts_betters(ranking: Ranking, at: Int) {
+  require 0 <= at < ranking.entries.size
+  claim ranking.entries.count(other => beats(ranking.goal, other, ranking.entries[at])) == at
+
+  entries = ranking.entries
+  prove entries[..at].count(other => beats(ranking.goal, other, entries[at])) == at
+  prove entries[at..].count(other => beats(ranking.goal, other, entries[at])) == 0
 }
