@@ -6,21 +6,21 @@
 
 pub module
 
+must only panic explicitly
+
 part proofs/rankings
 
 import ./path as paths
 import ./plan as plans
 import ./ranking { Entry, Ranking }
 
-pub type Trial = paths.Trial
-
-pub type Score = ranking.Score
-
 pub type Plan = plans.Plan
 pub type Goal = plans.Goal
 pub type Fraction = plans.Fraction
 pub type PlanError = plans.PlanError
 pub type Job = paths.Job
+pub type Trial = paths.Trial
+pub type Score = ranking.Score
 pub type Outcome = paths.Outcome
 pub type Status = paths.Status
 pub type Path = paths.Path
@@ -68,12 +68,17 @@ pub type Scheduler<Candidate: Owned> {
 
   // The budget is never exceeded, and the two totals are those of everyone's jobs.
   claim @spent >= 0 and @reserved >= 0 and @spent + @reserved <= @plan.budget
-  claim @spent == @paths.sum(path => path.trials.sum(trial => trial.used))
+  claim @spent == @paths.sum(path => path.spent)
   claim @reserved == @paths.sum(path => path.reserved())
 
   // Each rung's ranking holds the scores that were reported on that rung, and no others.
   claim every rung, ranked in @rankings {
     ranked.goal == @plan.goal and is_ranking_of(ranked, @paths, rung)
+  }
+
+  // Nobody goes beyond the last rung.
+  claim every path in @paths {
+    path.scores.size + Int(path.running is not none) <= @plan.rungs.size
   }
 
   claim every pub method except [candidate] { @plan == old @plan }
@@ -86,6 +91,7 @@ pub fn Scheduler.new(take candidates: List<Candidate>, take plan: Plan) -> Sched
     result.plan == old plan and result.spent == 0 and result.reserved == 0
   }
 
+  claim if succeeds { result.paths.size == (old candidates).size }
   claim if succeeds {
     every path in result.paths { path.trials.is_empty() and path.scores.is_empty() }
   }
@@ -134,8 +140,25 @@ pub fn Scheduler.next(edit self) -> Step {
     (old self).is_in_top(job.candidate, job.rung - 1)
   }
 
+  // Work that's due and affordable is never held back, whatever else is running.
+  claim every rung in 0..@plan.rungs.size {
+    if (old self).has_due(rung) and (old self).can_afford(rung) {
+      result is :run(job) and job.rung >= rung
+    }
+  }
+
+  // A caller only waits if there's a job to wait for, and a search only ends when there isn't.
+  claim if result is not :run(_) {
+    (result is :wait) == any path in @paths { path.running is not none }
+  }
+
+  claim if result is :done(ending) {
+    (ending is :out_of_budget) == any rung in 0..@plan.rungs.size { (old self).has_due(rung) }
+  }
+
   step = @choose()
   if step is :run(job) {
+    proof paths.next_rung_has_only_crashes(@paths[job.candidate], job.rung)
     @paths[job.candidate].start(job)
     proof other_rankings_stand(@rankings, old @paths, job.candidate, @paths[job.candidate])
     @reserved += job.cost()
@@ -169,7 +192,7 @@ fn Scheduler.choose(self) -> Step {
 // special treatment, so a candidate that has dropped out of the top since it crashed has to wait.
 fn Scheduler.first_due(self, rung: Size) -> Size? {
   require rung < @rankings.size
-  claim if result is some(id) { @is_due(id, rung) }
+  claim if result is some(id) { @is_due(id, rung) } else { not @has_due(rung) }
 
   if rung == 0 {
     return @paths.find_where(path => path.is_ready_for(0, @plan.retries))
@@ -234,6 +257,15 @@ pub fn Scheduler.is_running(self, job: Job) -> Bool {
 // The best score on the highest rung that has any, or none before the first score. It still counts
 // if its candidate has since crashed on the rung above.
 pub fn Scheduler.leader(self) -> Leader? {
+  claim (result is none) == every path in @paths { path.scores.is_empty() }
+  claim if result is some(leader) {
+    identical(@paths[leader.candidate].scores.get(leader.rung), some(leader.score))
+      and (every path in @paths { path.scores.size <= leader.rung + 1 })
+      and every other in 0..@paths.size {
+        not is_ahead(@paths, @plan.goal, leader.rung, other, leader.candidate, leader.score)
+      }
+  }
+
   for rung in reverse 0..@rankings.size {
     best = @rankings[rung].entries.first() else continue
     return Leader { candidate: best.candidate, rung, score: best.score }
@@ -315,6 +347,17 @@ spec fn Scheduler.has_ended(
       earlier.scores + if outcome is :scored(score) { [score] } else { [] },
     )
     and path.running is none
+}
+
+spec fn Scheduler.can_afford(self, rung: Int) -> Bool {
+  to = @plan.rungs.get(rung) else return false
+  from = if @plan.resumes and rung > 0 { @plan.rungs[rung - 1] } else { 0 }
+
+  @spent + @reserved + to - from <= @plan.budget
+}
+
+spec fn Scheduler.has_due(self, rung: Int) -> Bool {
+  any id in 0..@paths.size { @is_due(id, rung) }
 }
 
 // Whether the candidate has earned a job on this rung, and is free to take it.

@@ -52,7 +52,7 @@ test "effort that a trial didn't use goes back to the budget" {
   expect scheduler.next() == :wait
 
   scheduler.report(job, 0.5, used: 1)
-  expect scheduler.paths[0].spent() == 1
+  expect scheduler.paths[0].spent == 1
   expect scheduler.next_job().candidate == 1
 }
 

@@ -45,7 +45,12 @@ pub type Path {
 
   // How many jobs have crashed since the last score.
   pub readonly crashes: Size = 0,
+
+  // The effort that this candidate has been charged.
+  pub readonly spent: Int = 0,
 }
+  claim @spent >= 0 and @spent == @trials.sum(trial => trial.used)
+
   // The rungs are climbed one at a time, and a rung that gave a score is left behind for good.
   claim if @running is some(job) { job.rung == @scores.size and job.retry == @crashes }
   claim every trial in @trials {
@@ -58,9 +63,6 @@ pub type Path {
   claim @crashes == @trials.count(trial => trial.job.rung == @scores.size)
 
 internal fn Path.new() -> Path { Path {} }
-
-// The effort that this candidate has been charged.
-pub fn Path.spent(self) -> Int { @trials.sum(trial => trial.used) }
 
 // The effort that's held for this candidate's running job.
 pub fn Path.reserved(self) -> Int {
@@ -86,10 +88,11 @@ internal fn Path.start(edit self, job: Job) {
 }
 
 internal fn Path.finish(edit self, trial: Trial) {
-  require @running == trial.job
+  require @running == trial.job, 0 <= trial.used <= Int.max_value() - @spent
 
   @running = none
   @trials.push(trial)
+  @spent += trial.used
   match trial.outcome {
     :scored(score) => {
       @scores.push(score)
@@ -97,4 +100,12 @@ internal fn Path.finish(edit self, trial: Trial) {
     }
     :crashed => @crashes += 1
   }
+}
+
+// All that has happened on a candidate's next rung is its crashes.
+internal proof fn next_rung_has_only_crashes(path: Path, rung: Int) {
+  require rung == path.scores.size
+
+  spec earlier = path.trials.filter(trial => trial.job.rung == rung)
+  claim earlier.size == path.crashes and earlier.all(trial => trial.outcome is :crashed)
 }
