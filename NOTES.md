@@ -18,3 +18,17 @@
    rung that has any.
 5. A slow trial holds nobody up: if a job is due and the budget covers it, a job is handed out.
 6. A report that's repeated, late or invalid is refused, and changes nothing.
+
+## Other rules
+- Of two equal scores, the candidate that was supplied first ranks higher. Infinities are scores.
+- Jobs on higher rungs go first. Within a rung the best-ranked goes first, and on rung 0 the lowest
+  id, so a retry there comes before anyone new.
+- If the budget can't cover a promotion, a cheaper job on a lower rung is given instead. No job is
+  cut short to fit, and no effort is held back for the higher rungs.
+- A promotion is never taken back. A candidate that was early and lucky keeps it, so more than the
+  top fraction of a rung may have been promoted by the end.
+- A crash doesn't count toward its rung's size. The candidate keeps its scores and its places on the
+  rungs below, so its place isn't passed on, and it can still be the leader.
+- A retry starts from the same effort as the job that crashed, and is paid for again.
+- The standings put higher rungs first, and then better scores. Those with no score come last, by id.
+- A job is known only by its fields, so report it to the scheduler that handed it out.
