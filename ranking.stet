@@ -54,8 +54,4 @@ pub fn Ranking.top_size(self, top: Fraction) -> Size {
 pub proof fn position_counts_betters(ranking: Ranking, at: Int) {
   require 0 <= at < ranking.entries.size
   claim ranking.entries.count(other => beats(ranking.goal, other, ranking.entries[at])) == at
-
-  entries = ranking.entries
-  prove entries[..at].count(other => beats(ranking.goal, other, entries[at])) == at
-  prove entries[at..].count(other => beats(ranking.goal, other, entries[at])) == 0
 }

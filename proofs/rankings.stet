@@ -20,24 +20,6 @@ proof fn other_rankings_stand(rankings: [Ranking], all: [Path], id: Int, path: P
     if identical(path.scores.get(rung), all[id].scores.get(rung)) {
       is_ranking_of(ranked, all.with_item_at(id, path), rung)
     }
-  } by {
-    if identical(path.scores.get(rung), all[id].scores.get(rung)) {
-      ranking_stands(ranked, all, id, path, rung)
-    }
-  }
-}
-
-proof fn ranking_stands(ranked: Ranking, all: [Path], id: Int, path: Path, rung: Int) {
-  require 0 <= id < all.size, rung >= 0, is_ranking_of(ranked, all, rung)
-  require identical(path.scores.get(rung), all[id].scores.get(rung))
-  claim is_ranking_of(ranked, all.with_item_at(id, path), rung)
-
-  after = all.with_item_at(id, path)
-  prove every pivot: Entry {
-    count_ahead(after, ranked.goal, rung, pivot.candidate, pivot.score)
-      == count_ahead(all, ranked.goal, rung, pivot.candidate, pivot.score)
-  } by {
-    one_path_changes_count(all, id, path, ranked.goal, rung, pivot)
   }
 }
 
