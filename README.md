@@ -13,6 +13,7 @@ Add it to your project with `stet add PATH/TO/THIS/FOLDER local/halving`.
 
 ```stet
 import local/halving { Plan, Scheduler }
+import random
 
 // Stands in for a real trial, such as training a model up to this many epochs.
 fn loss(rate: F64, epochs: Int) -> F64? {
@@ -20,7 +21,8 @@ fn loss(rate: F64, epochs: Int) -> F64? {
 }
 
 fn main() {
-  rates = List.filled_by(27, i => F64(i) / 30.0)
+  var rates = List.filled_by(27, i => F64(i) / 30.0), rng = random.new(1)
+  rng.shuffle(edit rates)
   var search = Scheduler<F64>.new(rates, Plan { budget: 100, rungs: [1, 3, 9], goal: :lowest })
 
   // With one job out at a time, there's never a reason to wait.
@@ -39,6 +41,10 @@ fn main() {
   }
 }
 ```
+
+**Shuffle a grid first,** as this does. Candidates start in the order given, and are judged against
+the scores so far. If each is a little better than the last, each one gets promoted, and the budget
+runs out before the later ones have started.
 
 [demo/main.stet](demo/main.stet) is a fuller program, in which four workers share a scheduler,
 resume from checkpoints and sometimes crash.

@@ -2,6 +2,7 @@
 // effort is steps of descent, and the score is the height reached. Bold settings diverge and crash.
 
 import halving { Job, Plan, Scheduler, Standing }
+import random
 import tasks
 import unicode
 
@@ -36,6 +37,9 @@ fn candidates() -> List<Descent> {
     }
   }
 
+  // In grid order, a run of improving neighbors would each top its rung and be promoted.
+  var rng = random.new(1)
+  rng.shuffle(edit grid)
   grid
 }
 
