@@ -96,7 +96,7 @@ For every valid plan, and any order of calls:
 - A report is refused exactly in the cases above, and then changes nothing. Otherwise it's added to
   its candidate's path, and no other path changes.
 - The leader has the best score on the highest rung that has any.
-- No sum overflows and no index is out of range. An unknown id is checked at run time.
+- No sum of effort overflows and no index is out of range. An unknown id is checked at run time.
 
 The proofs are checked for the candidate types that the demo and the large script use. The scheduler
 never looks inside a candidate.
