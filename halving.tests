@@ -1,3 +1,6 @@
+import sim
+import tasks
+
 fn plan_with(budget: Int) -> Plan { Plan { budget, rungs: [2, 6, 18], goal: :highest } }
 
 // The candidates are their own ids.
@@ -71,6 +74,13 @@ test "a report that's refused changes nothing" {
   expect scheduler.report_crash(ended) fails :not_running
   expect scheduler.report_crash(job, used: each(-1, 3)) fails :bad_effort
   expect scheduler == before
+}
+
+test "a refusal says what was wrong with the report" {
+  expect "{ReportError.not_running}"
+    == "that job isn't running: it has already ended, or was never handed out"
+  expect "{ReportError.bad_effort}" == "the effort used must be between 0 and the job's cost"
+  expect "{ReportError.not_a_number}" == "a score can't be NaN"
 }
 
 test "the best of three is promoted before anyone new starts, and only once" {
@@ -220,4 +230,25 @@ test "a candidate needn't be copyable, and can be trained in place" {
   job = scheduler.next_job()
   scheduler.candidate(job.candidate).epochs += job.cost()
   expect scheduler.candidate(0).epochs == 2
+}
+
+type Lookup = candidate | status | path
+
+fn panics_on(scheduler: Scheduler<Int>, lookup: Lookup, id: Size) -> Bool {
+  tasks.isolated(() => match lookup {
+    :candidate => _ = scheduler.candidate(id)
+    :status => _ = scheduler.status(id)
+    :path => _ = scheduler.paths[id]
+  }) catch tasks.StopReport(report) {
+    return report.reason is :panic
+  }
+
+  false
+}
+
+test "looking up an unknown id panics, and a known one doesn't" {
+  sim.allow_panics(1)
+  count = each(0, 3)
+  id = each(0, 2, 3, 99)
+  expect panics_on(search(count, plan_with(100)), each(Lookup.all), id) == (id >= count)
 }

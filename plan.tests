@@ -24,6 +24,13 @@ test "an error names the rung that's too small" {
   expect "{PlanError.rung_too_small(2)}" == "rung 2 must allow more effort than the one below it"
 }
 
+test "the other errors say which setting is wrong" {
+  expect "{PlanError.negative_budget}" == "the budget can't be negative"
+  expect "{PlanError.no_rungs}" == "a plan needs at least one rung"
+  expect "{PlanError.bad_fraction}" == "the top fraction must be more than 0, and at most 1"
+  expect "{PlanError.negative_retries}" == "the number of retries can't be negative"
+}
+
 test "only a candidate that resumes has a head start" {
   expect sample().head_start(0) == 0 and sample().head_start(2) == 3
   expect Plan { ..sample(), resumes: false }.head_start(2) == 0
