@@ -81,7 +81,12 @@ pub type Scheduler<Candidate: Owned> {
     path.scores.size + Int(path.running is not none) <= @plan.rungs.size
   }
 
-  claim every pub method except [candidate] { @plan == old @plan }
+  // The plan is fixed, and a candidate only changes when the caller edits it.
+  claim every pub method except [candidate] {
+    @plan == old @plan
+      and @paths.size == old @paths.size
+      and every id in 0..@paths.size { identical(@candidate(id), (old self).candidate(id)) }
+  }
 
 // Candidates are started in the order given, and each one's id is its position in the list.
 pub fn Scheduler.new(take candidates: List<Candidate>, take plan: Plan) -> Scheduler<Candidate>
@@ -92,6 +97,10 @@ pub fn Scheduler.new(take candidates: List<Candidate>, take plan: Plan) -> Sched
   }
 
   claim if succeeds { result.paths.size == (old candidates).size }
+  claim if succeeds {
+    every id, supplied in old candidates { identical(result.candidate(id), supplied) }
+  }
+
   claim if succeeds {
     every path in result.paths { path.trials.is_empty() and path.scores.is_empty() }
   }

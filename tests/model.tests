@@ -6,7 +6,7 @@ import random
 
 // A running job has no `used` yet, and one that crashed has no score.
 data Row { job: Job, used: Int? = none, score: F64? = none }
-data Model { count: Size, plan: Plan, log: List<Row> = [] }
+data Model { candidates: List<Int>, plan: Plan, log: List<Row> = [] }
 
 fn Model.spent(self) -> Int { @log.sum(row => row.used else 0) }
 
@@ -25,7 +25,7 @@ fn Model.ranked(self, rung: Size) -> List<Leader> {
 
 // Those who have earned a trial on this rung, best first.
 fn Model.qualified(self, rung: Size) -> List<Size> {
-  if rung == 0 { return List.filled_by(@count, id => id) }
+  if rung == 0 { return List.filled_by(@candidates.size, id => id) }
 
   below = @ranked(rung - 1)
   var top = List<Size>()
@@ -75,7 +75,7 @@ fn Model.all_scores(self) -> List<Leader> {
 fn Model.order(self) -> List<Size> {
   var order = List<Size>()
   for entry in @all_scores() { _ = order.push_unique(entry.candidate) }
-  for id in 0..@count { _ = order.push_unique(id) }
+  for id in 0..@candidates.size { _ = order.push_unique(id) }
   order
 }
 
@@ -95,6 +95,7 @@ fn expect_same(scheduler: Scheduler<Int>, model: Model) {
   expect (scheduler.spent, scheduler.reserved) == (model.spent(), model.reserved())
   expect scheduler.spent + scheduler.reserved <= model.plan.budget
   expect scheduler.leader() == model.all_scores().first()
+  for id, candidate in model.candidates { expect scheduler.candidate(id) == candidate }
 
   standings = scheduler.standings()
   expect standings.map(row => row.candidate) == model.order()
@@ -127,6 +128,17 @@ fn random_plan(edit rng: random.Rng) -> Plan {
   }
 }
 
+fn random_candidate(edit rng: random.Rng) -> Int { rng.below(1_000_000) }
+
+// A caller may edit any candidate at any time, as when it saves a checkpoint.
+fn edit_a_candidate(edit scheduler: Scheduler<Int>, edit model: Model, edit rng: random.Rng) {
+  if model.candidates.is_empty() { return }
+
+  id = rng.below(model.candidates.size)
+  model.candidates[id] = random_candidate(edit rng)
+  scheduler.candidate(id) = model.candidates[id]
+}
+
 // There are few scores to choose from, so ties are common.
 fn end_a_job(edit scheduler: Scheduler<Int>, edit model: Model, edit rng: random.Rng) {
   job = rng.choice(model.running()) else return
@@ -144,8 +156,9 @@ fn end_a_job(edit scheduler: Scheduler<Int>, edit model: Model, edit rng: random
 
 test "a search agrees with the model at every step, to its end" (seed: u64) {
   var rng = random.new(seed)
-  var model = Model { count: rng.below(20), plan: random_plan(edit rng) }
-  var scheduler = Scheduler<Int>.new(List.filled(model.count, 0), model.plan)
+  candidates = List.filled_by(rng.below(20), _ => random_candidate(edit rng))
+  var model = Model { candidates, plan: random_plan(edit rng) }
+  var scheduler = Scheduler<Int>.new(model.candidates, model.plan)
   eagerness = 0.2 + 0.6 * rng.float()
 
   loop {
@@ -156,6 +169,8 @@ test "a search agrees with the model at every step, to its end" (seed: u64) {
     } else {
       end_a_job(edit scheduler, edit model, edit rng)
     }
+
+    if rng.chance(0.1) { edit_a_candidate(edit scheduler, edit model, edit rng) }
 
     // A job that has ended can't be reported again, even while its retry is running.
     if rng.choice(model.log) is some(row) and row.used is not none {
