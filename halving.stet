@@ -149,6 +149,10 @@ pub fn Scheduler.next(edit self) -> Step {
     (old self).is_in_top(job.candidate, job.rung - 1)
   }
 
+  // Of those that are due on a rung, the best on the rung below goes first, or on rung 0 the first
+  // that was supplied.
+  claim if result is :run(job) { (old self).is_first_due(job.candidate, job.rung) }
+
   // Work that's due and affordable is never held back, whatever else is running.
   claim every rung in 0..@plan.rungs.size {
     if (old self).has_due(rung) and (old self).can_afford(rung) {
@@ -201,7 +205,7 @@ fn Scheduler.choose(self) -> Step {
 // special treatment, so a candidate that has dropped out of the top since it crashed has to wait.
 fn Scheduler.first_due(self, rung: Size) -> Size? {
   require rung < @rankings.size
-  claim if result is some(id) { @is_due(id, rung) } else { not @has_due(rung) }
+  claim if result is some(id) { @is_first_due(id, rung) } else { not @has_due(rung) }
 
   if rung == 0 {
     return @paths.find_where(path => path.is_ready_for(0, @plan.retries))
@@ -367,6 +371,23 @@ spec fn Scheduler.can_afford(self, rung: Int) -> Bool {
 
 spec fn Scheduler.has_due(self, rung: Int) -> Bool {
   any id in 0..@paths.size { @is_due(id, rung) }
+}
+
+// Whether the candidate is due on this rung, and nobody else who's due there has a better right.
+spec fn Scheduler.is_first_due(self, id: Int, rung: Int) -> Bool {
+  @is_due(id, rung) and every other in 0..@paths.size {
+    if other != id and @is_due(other, rung) {
+      if rung == 0 { id < other } else { @outranks(id, other, rung - 1) }
+    }
+  }
+}
+
+// Whether both candidates have a score on this rung, and the first one's ranks ahead.
+spec fn Scheduler.outranks(self, id: Int, other: Int, rung: Int) -> Bool {
+  path = @paths.get(other) else return false
+  score = path.scores.get(rung) else return false
+
+  is_ahead(@paths, @plan.goal, rung, id, other, score)
 }
 
 // Whether the candidate has earned a job on this rung, and is free to take it.
