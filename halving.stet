@@ -79,6 +79,12 @@ pub type Scheduler<Candidate: Owned> {
   // Nobody goes beyond the last rung.
   claim every path in @paths {
     path.scores.size + Int(path.running is not none) <= @plan.rungs.size
+      and if path.crashes > 0 { path.scores.size < @plan.rungs.size }
+  }
+
+  // Nobody has more tries on a rung than the first one and the plan's retries.
+  claim every path in @paths {
+    path.crashes + Int(path.running is not none) <= 1 + @plan.retries
   }
 
   // The plan is fixed, and a candidate only changes when the caller edits it.
@@ -86,6 +92,13 @@ pub type Scheduler<Candidate: Owned> {
     @plan == old @plan
       and @paths.size == old @paths.size
       and every id in 0..@paths.size { identical(@candidate(id), (old self).candidate(id)) }
+  }
+
+  // A candidate that's said to be finished or failed never gets another job, or another score.
+  claim every pub method except [candidate] {
+    every id in 0..@paths.size {
+      if (old self).status(id) is :finished | :failed { identical(@paths[id], (old @paths)[id]) }
+    }
   }
 
 // Candidates are started in the order given, and each one's id is its position in the list.
@@ -312,6 +325,15 @@ pub fn Scheduler.standings(self) -> List<Standing> {
 // What the candidate with this id is doing.
 pub fn Scheduler.status(self, id: Size) -> Status {
   require id < @paths.size
+
+  spec path = @paths[id]
+  spec is_idle = path.running is none
+  spec has_tries = path.trials.count(trial => trial.job.rung == path.scores.size) <= @plan.retries
+  claim (result is :running) == not is_idle
+  claim (result is :failed) == not has_tries
+  claim (result is :finished) == (path.scores.size == @plan.rungs.size)
+  claim (result is :waiting) == (is_idle and has_tries and path.scores.is_empty())
+  claim (result is :paused) == (is_idle and has_tries and 0 < path.scores.size < @plan.rungs.size)
 
   @paths[id].status(@plan)
 }
