@@ -8,7 +8,7 @@ pub module
 
 must only panic explicitly
 
-part proofs/rankings
+part proofs/rankings, proofs/standings
 
 import ./path as paths
 import ./plan as plans
@@ -285,7 +285,8 @@ pub fn Scheduler.is_running(self, job: Job) -> Bool {
 pub fn Scheduler.leader(self) -> Leader? {
   claim (result is none) == every path in @paths { path.scores.is_empty() }
   claim if result is some(leader) {
-    identical(@paths[leader.candidate].scores.get(leader.rung), some(leader.score))
+    leader.candidate < @paths.size
+      and identical(@paths[leader.candidate].scores.get(leader.rung), some(leader.score))
       and (every path in @paths { path.scores.size <= leader.rung + 1 })
       and every other in 0..@paths.size {
         not is_ahead(@paths, @plan.goal, leader.rung, other, leader.candidate, leader.score)
@@ -304,22 +305,70 @@ pub fn Scheduler.leader(self) -> Leader? {
 // come first, and then those with a better score there. Those with no score come last, in order of
 // id.
 pub fn Scheduler.standings(self) -> List<Standing> {
+  // Everyone is listed once, with their own status and path.
+  claim result.size == @paths.size
+  claim every id in 0..@paths.size {
+    any row in result { row.candidate == id }
+  }
+
+  claim every row in result {
+    identical(@paths.get(row.candidate), some(row.path)) and row.status == @status(row.candidate)
+  }
+
+  // The leader comes first, and scores from different rungs never decide the order.
+  claim if @leader() is some(leader) { result.first()?.candidate == leader.candidate }
+  claim every j, later in result {
+    every i in 0..j { @stands_above(result[i].candidate, later.candidate) }
+  }
+
+  @standing_order()
+    .map(candidate => Standing { candidate, status: @status(candidate), path: @paths[candidate] })
+}
+
+// Each candidate is listed from the ranking of the highest rung on which it has a score.
+fn Scheduler.standing_order(self) -> List<Size> {
+  claim @is_in_order(result)
+  claim every id in 0..@paths.size { result.has(id) }
+  claim result.size == @paths.size
+
   var order = List<Size>()
   for rung in reverse 0..@rankings.size {
-    for entry in @rankings[rung].entries {
+    invariant @is_in_order(order)
+    invariant every id in order { @paths[id].scores.size > rung }
+    invariant every id, path in @paths {
+      if path.scores.size > rung { order.has(id) }
+    }
+
+    for at, entry in @rankings[rung].entries {
+      invariant @is_in_order(order)
+      invariant every id in order { @paths[id].scores.size > rung }
+      invariant every id, path in @paths {
+        if path.scores.size > rung + 1 { order.has(id) }
+      }
+
+      invariant every done in @rankings[rung].entries[..at] { order.has(done.candidate) }
+      invariant every id in order {
+        every left in @rankings[rung].entries[at..] {
+          if @paths[left.candidate].scores.size == rung + 1 { @stands_above(id, left.candidate) }
+        }
+      }
+
       if @paths[entry.candidate].scores.size == rung + 1 { order.push(entry.candidate) }
     }
   }
 
   for candidate, path in @paths {
+    invariant @is_in_order(order)
+    invariant every id in order { id < candidate or @paths[id].scores.size > 0 }
+    invariant every id, other in @paths {
+      if id < candidate or other.scores.size > 0 { order.has(id) }
+    }
+
     if path.scores.is_empty() { order.push(candidate) }
   }
 
-  order.map(candidate => Standing {
-    candidate,
-    status: @status(candidate),
-    path: @paths[candidate],
-  })
+  proof everyone_is_counted(self, order)
+  order
 }
 
 // What the candidate with this id is doing.
@@ -401,6 +450,28 @@ spec fn Scheduler.is_first_due(self, id: Int, rung: Int) -> Bool {
     if other != id and @is_due(other, rung) {
       if rung == 0 { id < other } else { @outranks(id, other, rung - 1) }
     }
+  }
+}
+
+// Whether these are candidates' ids, and each belongs above all that follow it in the standings.
+spec fn Scheduler.is_in_order(self, ids: [Size]) -> Bool {
+  every j, later in ids {
+    later < @paths.size and every i in 0..j { @stands_above(ids[i], later) }
+  }
+}
+
+// Whether one candidate belongs above another in the standings. Scores only decide between two that
+// have reached the same rung, and then only their scores on that rung do.
+spec fn Scheduler.stands_above(self, id: Int, other: Int) -> Bool {
+  ours = @paths.get(id) else return false
+  theirs = @paths.get(other) else return false
+
+  if ours.scores.size != theirs.scores.size {
+    ours.scores.size > theirs.scores.size
+  } else if ours.scores.is_empty() {
+    id < other
+  } else {
+    @outranks(id, other, ours.scores.size - 1)
   }
 }
 
