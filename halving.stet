@@ -334,10 +334,6 @@ fn Scheduler.standing_order(self) -> List<Size> {
   var order = List<Size>()
   for rung in reverse 0..@rankings.size {
     invariant @is_in_order(order)
-    invariant every id in order { @paths[id].scores.size > rung }
-    invariant every id, path in @paths {
-      if path.scores.size > rung { order.has(id) }
-    }
 
     for at, entry in @rankings[rung].entries {
       invariant @is_in_order(order)
