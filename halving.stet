@@ -76,6 +76,12 @@ pub type Scheduler<Candidate: Owned> {
     ranked.goal == @plan.goal and is_ranking_of(ranked, @paths, rung)
   }
 
+  // A path only holds its own candidate's jobs.
+  claim every id, path in @paths {
+    (if path.running is some(job) { job.candidate == id })
+      and every trial in path.trials { trial.job.candidate == id }
+  }
+
   // Nobody goes beyond the last rung.
   claim every path in @paths {
     path.scores.size + Int(path.running is not none) <= @plan.rungs.size
@@ -135,7 +141,11 @@ pub fn Scheduler.candidate(self, id: Size) -> edit Candidate {
 }
 
 // The effort that's neither spent nor reserved.
-pub fn Scheduler.available(self) -> Int { @plan.budget - @spent - @reserved }
+pub fn Scheduler.available(self) -> Int {
+  claim result >= 0 and result + @spent + @reserved == @plan.budget
+
+  @plan.budget - @spent - @reserved
+}
 
 // Hands out a job and reserves its cost: a promotion if one is due, or else a new candidate.
 pub fn Scheduler.next(edit self) -> Step {
@@ -237,6 +247,11 @@ pub fn Scheduler.report(edit self, job: Job, score: F64, used: Int? = none) fail
   claim if fails { identical(self, old self) }
   claim if succeeds { @has_ended(old self, job, :scored(score), used) }
 
+  // The error names something that really is wrong.
+  claim if fails :not_a_number { score.is_nan() }
+  claim if fails :not_running { not @is_running(job) }
+  claim if fails :bad_effort { @is_running(job) and not @accepts(job, used) }
+
   valid_score = Score.of(score) else fail :not_a_number
   @settle(Trial { job, outcome: :scored(valid_score), used: used else job.cost() })
 }
@@ -247,6 +262,9 @@ pub fn Scheduler.report_crash(edit self, job: Job, used: Int? = none) fails Repo
   claim succeeds == (old self).accepts(job, used)
   claim if fails { identical(self, old self) }
   claim if succeeds { @has_ended(old self, job, :crashed, used) }
+  claim if fails {
+    if @is_running(job) { fails :bad_effort } else { fails :not_running }
+  }
 
   @settle(Trial { job, outcome: :crashed, used: used else job.cost() })
 }
@@ -277,6 +295,8 @@ fn Scheduler.settle(edit self, trial: Trial) fails ReportError {
 
 // Whether this job has been handed out and hasn't ended.
 pub fn Scheduler.is_running(self, job: Job) -> Bool {
+  claim result == any path in @paths { path.running == job }
+
   @paths.get(job.candidate) is some(path) and path.running == job
 }
 

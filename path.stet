@@ -24,7 +24,11 @@ pub data Job {
 } where 0 <= from < to
 
 // The effort that's reserved for this job, which is the most that it may use.
-pub fn Job.cost(self) -> Int { @to - @from }
+pub fn Job.cost(self) -> Int {
+  claim result > 0 and @from + result == @to
+
+  @to - @from
+}
 
 pub type Outcome = scored(Score) | crashed
 
@@ -50,6 +54,7 @@ pub type Path {
   pub readonly spent: Int = 0,
 }
   claim @spent >= 0 and @spent == @trials.sum(trial => trial.used)
+  claim every trial in @trials { 0 <= trial.used <= trial.job.to - trial.job.from }
 
   // The rungs are climbed one at a time, and a rung that gave a score is left behind for good.
   claim if @running is some(job) { job.rung == @scores.size and job.retry == @crashes }
@@ -61,6 +66,11 @@ pub type Path {
   }
 
   claim @crashes == @trials.count(trial => trial.job.rung == @scores.size)
+
+  // No rung is skipped, and none is scored twice.
+  claim every rung in 0..@scores.size {
+    @trials.count(trial => trial.job.rung == rung and trial.outcome is :scored(_)) == 1
+  }
 
 internal fn Path.new() -> Path { Path {} }
 
@@ -89,6 +99,7 @@ internal fn Path.start(edit self, job: Job) {
 
 internal fn Path.finish(edit self, trial: Trial) {
   require @running == trial.job, 0 <= trial.used <= Int.max_value() - @spent
+  require trial.used <= trial.job.cost()
 
   @running = none
   @trials.push(trial)
