@@ -31,4 +31,6 @@
   rungs below, so its place isn't passed on, and it can still be the leader.
 - A retry starts from the same effort as the job that crashed, and is paid for again.
 - The standings put higher rungs first, and then better scores. Those with no score come last, by id.
+- A report with several faults is refused for the first of these: a NaN, a job that isn't running,
+  a bad effort.
 - A job is known only by its fields, so report it to the scheduler that handed it out.

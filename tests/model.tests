@@ -1,7 +1,7 @@
 // Plays random searches against a slow model, which keeps only a log of jobs and works everything
 // else out from it. It shares the package's plain data types, and calls none of its code.
 
-import halving { Fraction, Goal, Job, Leader, Plan, Scheduler, Status, Step }
+import halving { Fraction, Goal, Job, Leader, Plan, ReportError, Scheduler, Status, Step }
 import random
 
 // A running job has no `used` yet, and one that crashed has no score.
@@ -67,6 +67,14 @@ fn Model.end(edit self, job: Job, used: Int, score: F64?) {
   }
 }
 
+// Why a report has to be refused, if it does. One with no score is of a crash.
+fn Model.refusal(self, job: Job, score: F64?, used: Int?) -> ReportError? {
+  if score is some(value) and value.is_nan() { return :not_a_number }
+  if not @running().has(job) { return :not_running }
+  if used is some(effort) and (effort < 0 or effort > job.to - job.from) { return :bad_effort }
+  none
+}
+
 // Every score, from the highest rung down.
 fn Model.all_scores(self) -> List<Leader> {
   List.filled_by(@plan.rungs.size, rung => @ranked(rung)).reversed().flat_map(scores => scores)
@@ -94,6 +102,9 @@ fn Model.status(self, id: Size) -> Status {
 fn expect_same(scheduler: Scheduler<Int>, model: Model) {
   expect (scheduler.spent, scheduler.reserved) == (model.spent(), model.reserved())
   expect scheduler.spent + scheduler.reserved <= model.plan.budget
+  expect scheduler.available() == model.plan.budget - model.spent() - model.reserved()
+  for row in model.log { expect scheduler.is_running(row.job) == (row.used is none) }
+
   expect scheduler.leader() == model.all_scores().first()
   for id, candidate in model.candidates { expect scheduler.candidate(id) == candidate }
 
@@ -139,19 +150,60 @@ fn edit_a_candidate(edit scheduler: Scheduler<Int>, edit model: Model, edit rng:
   scheduler.candidate(id) = model.candidates[id]
 }
 
+fn pick<T: Copy>(edit rng: random.Rng, choices: [T]) -> T { choices[rng.below(choices.size)] }
+
+// Makes a report to both, and expects the scheduler to refuse it just when the model does.
+fn send(edit scheduler: Scheduler<Int>, edit model: Model, job: Job, score: F64?, used: Int?) {
+  before = copy scheduler
+  var refusal: ReportError? = none
+  {
+    if score is some(value) {
+      scheduler.report(job, value, used)
+    } else {
+      scheduler.report_crash(job, used)
+    }
+  } catch error {
+    refusal = error
+  }
+
+  expect refusal == model.refusal(job, score, used)
+  if refusal is none {
+    model.end(job, used else (job.to - job.from), score)
+  } else {
+    expect scheduler == before
+  }
+}
+
 // There are few scores to choose from, so ties are common.
 fn end_a_job(edit scheduler: Scheduler<Int>, edit model: Model, edit rng: random.Rng) {
   job = rng.choice(model.running()) else return
-  cost = job.to - job.from
-  used: Int? = if rng.chance(0.3) { rng.below(cost + 1) } else { none }
+  used: Int? = if rng.chance(0.3) { rng.below(job.to - job.from + 1) } else { none }
   score: F64? = if rng.chance(0.8) { F64(rng.below(9) - 4) } else { none }
-  if score is some(value) {
-    scheduler.report(job, value, used)
-  } else {
-    scheduler.report_crash(job, used)
-  }
+  send(edit scheduler, edit model, job, score, used)
+}
 
-  model.end(job, used else cost, score)
+// Changes one field of a job. That can happen to give another job that's running.
+fn garbled(job: Job, edit rng: random.Rng) -> Job {
+  match rng.below(5) {
+    0 => Job { ..job, candidate: pick(edit rng, [0, job.candidate + 1, 20, 1 << 56]) }
+    1 => Job { ..job, rung: pick(edit rng, [0, job.rung + 1, 1 << 56]) }
+    2 => Job { ..job, from: pick(edit rng, [0, job.to - 1]) }
+    3 => Job { ..job, to: pick(edit rng, [job.from + 1, Int.max_value()]) }
+    else => Job { ..job, retry: pick(edit rng, [0, job.retry + 1]) }
+  }
+}
+
+// Sends a report in which the job, the score and the effort may each be wrong, or all be right.
+fn send_a_doubtful_report(edit scheduler: Scheduler<Int>, edit model: Model, edit rng: random.Rng) {
+  jobs = if rng.chance(0.8) { model.running() } else { model.log.map(row => row.job) }
+  var job = rng.choice(jobs) else Job { candidate: 0, rung: 0, from: 0, to: model.plan.rungs[0] }
+  if rng.chance(0.4) { job = garbled(job, edit rng) }
+
+  cost = job.to - job.from
+  too_much = cost.checked_add(1) else -1
+  used = pick<Int?>(edit rng, [none, 0, cost, too_much, -1, Int.min_value(), Int.max_value()])
+  score = pick<F64?>(edit rng, [none, 1.0, 0.0 / 0.0])
+  send(edit scheduler, edit model, job, score, used)
 }
 
 test "a search agrees with the model at every step, to its end" (seed: u64) {
@@ -170,6 +222,7 @@ test "a search agrees with the model at every step, to its end" (seed: u64) {
       end_a_job(edit scheduler, edit model, edit rng)
     }
 
+    if rng.chance(0.3) { send_a_doubtful_report(edit scheduler, edit model, edit rng) }
     if rng.chance(0.1) { edit_a_candidate(edit scheduler, edit model, edit rng) }
 
     // A job that has ended can't be reported again, even while its retry is running.
