@@ -14,13 +14,13 @@ fn Model.running(self) -> List<Job> { @log.filter(row => row.used is none).map(r
 
 fn Model.reserved(self) -> Int { @running().sum(job => job.to - job.from) }
 
-// The scores on a rung, best first.
+// The scores on a rung, best first. Adding 0 turns -0 into 0, so that the two tie.
 fn Model.ranked(self, rung: Size) -> List<Leader> {
   sign = if @plan.goal is :highest { -1.0 } else { 1.0 }
   @log
     .filter(row => row.job.rung == rung)
     .filter_map(row => some(Leader { candidate: row.job.candidate, rung, score: try row.score }))
-    .sorted_by(entry => (sign * entry.score, entry.candidate))
+    .sorted_by(entry => (sign * entry.score + 0.0, entry.candidate))
 }
 
 // Those who have earned a trial on this rung, best first.
@@ -30,7 +30,7 @@ fn Model.qualified(self, rung: Size) -> List<Size> {
   below = @ranked(rung - 1)
   var top = List<Size>()
   for at, entry in below {
-    if (at + 1) * @plan.top.denominator <= below.size * @plan.top.numerator {
+    if i128(at + 1) * @plan.top.denominator <= i128(below.size) * @plan.top.numerator {
       top.push(entry.candidate)
     }
   }
@@ -139,6 +139,38 @@ fn random_plan(edit rng: random.Rng) -> Plan {
   }
 }
 
+// A small plan in a unit so large that a few jobs' costs add up to more than an Int holds. The
+// budget and the fraction may be off by one, so that a job or a place only just fits or doesn't.
+fn huge_plan(edit rng: random.Rng) -> Plan {
+  small = random_plan(edit rng)
+  unit = Int.max_value() / max(small.budget, small.rungs[small.rungs.size - 1])
+  factor = Int.max_value() / small.top.denominator
+  budget = small.budget * unit
+  var rungs = small.rungs.map(effort => effort * unit)
+  if rng.chance(0.2) { rungs[rungs.size - 1] = Int.max_value() }
+  if rng.chance(0.2) { rungs[0] = 1 }
+
+  Plan {
+    ..small,
+    budget: pick(edit rng, [budget, max(budget - 1, 0), Int.max_value()]),
+    rungs,
+    top: Fraction {
+      numerator: small.top.numerator * factor - rng.below(2),
+      denominator: small.top.denominator * factor,
+    },
+    retries: pick(edit rng, [small.retries, Int.max_value()]),
+  }
+}
+
+// There are few scores to choose from, so ties are common.
+const plain_scores: List<F64> = [-4.0, -3.0, -2.0, -1.0, 0.0, 1.0, 2.0, 3.0, 4.0]
+
+// The ends of the scale, both zeros, and scores that only differ in their last bit.
+fn odd_scores() -> List<F64> {
+  sizes = [0.0, F64.from_bits(1), 1.0, 1.0 + F64.epsilon(), F64.max_value(), F64.infinity()]
+  sizes.flat_map(size => [size, -size])
+}
+
 fn random_candidate(edit rng: random.Rng) -> Int { rng.below(1_000_000) }
 
 // A caller may edit any candidate at any time, as when it saves a checkpoint.
@@ -174,11 +206,17 @@ fn send(edit scheduler: Scheduler<Int>, edit model: Model, job: Job, score: F64?
   }
 }
 
-// There are few scores to choose from, so ties are common.
-fn end_a_job(edit scheduler: Scheduler<Int>, edit model: Model, edit rng: random.Rng) {
+fn end_a_job(
+  edit scheduler: Scheduler<Int>,
+  edit model: Model,
+  edit rng: random.Rng,
+  scores: [F64],
+) {
   job = rng.choice(model.running()) else return
-  used: Int? = if rng.chance(0.3) { rng.below(job.to - job.from + 1) } else { none }
-  score: F64? = if rng.chance(0.8) { F64(rng.below(9) - 4) } else { none }
+  cost = job.to - job.from
+  some_effort = rng.below(cost.checked_add(1) else cost)
+  used: Int? = if rng.chance(0.3) { some_effort } else { none }
+  score: F64? = if rng.chance(0.8) { pick(edit rng, scores) } else { none }
   send(edit scheduler, edit model, job, score, used)
 }
 
@@ -206,10 +244,10 @@ fn send_a_doubtful_report(edit scheduler: Scheduler<Int>, edit model: Model, edi
   send(edit scheduler, edit model, job, score, used)
 }
 
-test "a search agrees with the model at every step, to its end" (seed: u64) {
-  var rng = random.new(seed)
+// Plays a search to its end, and compares the scheduler with the model at every step.
+fn play(edit rng: random.Rng, take plan: Plan, scores: [F64]) -> Model {
   candidates = List.filled_by(rng.below(20), _ => random_candidate(edit rng))
-  var model = Model { candidates, plan: random_plan(edit rng) }
+  var model = Model { candidates, plan }
   var scheduler = Scheduler<Int>.new(model.candidates, model.plan)
   eagerness = 0.2 + 0.6 * rng.float()
 
@@ -219,7 +257,7 @@ test "a search agrees with the model at every step, to its end" (seed: u64) {
       expect step == model.next()
       if step is :done(_) { break }
     } else {
-      end_a_job(edit scheduler, edit model, edit rng)
+      end_a_job(edit scheduler, edit model, edit rng, scores)
     }
 
     if rng.chance(0.3) { send_a_doubtful_report(edit scheduler, edit model, edit rng) }
@@ -233,4 +271,33 @@ test "a search agrees with the model at every step, to its end" (seed: u64) {
 
     expect_same(scheduler, model)
   }
+
+  model
+}
+
+test "a search agrees with the model at every step, to its end" (seed: u64) {
+  var rng = random.new(seed)
+  plan = random_plan(edit rng)
+  _ = play(edit rng, plan, plain_scores)
+}
+
+test "so does a search with huge efforts, and infinite or barely different scores" (seed: u64) {
+  var rng = random.new(seed)
+  plan = huge_plan(edit rng)
+  _ = play(edit rng, plan, odd_scores())
+}
+
+// A search that was over at once would agree with the model too.
+test "the huge searches reach the cases that they're meant for" {
+  var searches = List<Model>()
+  for seed in 0..100 {
+    var rng = random.new(u64(seed))
+    plan = huge_plan(edit rng)
+    searches.push(play(edit rng, plan, odd_scores()))
+  }
+
+  expect searches.any(model => model.spent() == model.plan.budget > Int.max_value() / 2)
+  expect searches.any(model => model.log.any(row => row.job.rung == 3))
+  expect searches.any(model => model.log.any(row => row.job.rung > 0 and row.job.retry > 0))
+  expect searches.any(model => model.all_scores().first()?.score == F64.infinity())
 }
