@@ -1,3 +1,4 @@
+import random
 import sim
 import tasks
 
@@ -221,6 +222,32 @@ test "the standings list everyone once, by rung and then by score" {
     (4, :running, []),
     (5, :waiting, []),
   ]
+}
+
+// Rung r's scores are all moved by shifts[r], which keeps their order within the rung.
+fn search_shifted(goal: Goal, seed: u64, shifts: [i16; 3]) -> Scheduler<Int> {
+  var scheduler = search(18, Plan { ..plan_with(200), goal }), rng = random.new(seed)
+  while scheduler.next() is :run(job) {
+    scheduler.report(job, F64(rng.below(9) + shifts[job.rung]))
+  }
+
+  scheduler
+}
+
+fn Scheduler.jobs_by_standing(self) -> List<(Size, List<Job>)> {
+  @standings().map(row => (row.candidate, row.path.trials.map(trial => trial.job)))
+}
+
+test "no decision depends on how two rungs' scores compare" (
+  goal: Goal,
+  seed: u64,
+  shifts: [i16; 3],
+) {
+  plain = search_shifted(goal, seed, [0, 0, 0])
+  shifted = search_shifted(goal, seed, shifts)
+  expect plain.leader()?.rung == 2
+  expect shifted.leader()?.candidate == plain.leader()?.candidate
+  expect shifted.jobs_by_standing() == plain.jobs_by_standing()
 }
 
 unique type Network { epochs: Int }
