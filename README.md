@@ -75,6 +75,10 @@ Effort is a whole number in a unit of your choice. Rungs and candidate ids are c
 | `candidate(id)`, `status(id)`, `paths[id]` | One candidate, which you can edit in place, its status and its path. An unknown id panics. |
 | `spent`, `reserved`, `available()` | Where the budget stands. |
 
+A candidate is `running` while it has a job out, `finished` once it has a score on the last rung,
+and `failed` once it has crashed with no retry left. Otherwise it's `waiting` until its first score,
+and `paused` after that.
+
 A report fails with a `ReportError`, and changes nothing, if its job isn't running, `used` is
 negative or more than the job's cost, or the score is NaN. Report a NaN as a crash.
 
@@ -83,24 +87,42 @@ whole search took 4 ms for 1,000 candidates, 0.15 s for 10,000 and 30 s for 100,
 
 ## What's proved
 
-For every valid plan, and any order of calls:
+A plan is accepted exactly when it makes sense. For every such plan, and any order of calls:
 
-- Effort spent plus effort reserved never exceeds the budget. A job reserves the cost that the plan
-  gives it, and when it ends it's charged once, for no more than that.
+- Effort spent plus effort reserved never exceeds the budget, and `available()` is the rest. A job
+  reserves the cost that the plan gives it, and when it ends it's charged once, for no more than
+  that.
 - A job above rung 0 only goes to a candidate that's in the top fraction of the rung below at that
   moment, ranked among that rung's scores alone.
 - A candidate climbs one rung at a time, runs one job at a time, and is never given a rung again
   except as a retry that the plan allows after a crash.
 - If a job is due and the budget covers it, `next` hands out a job on that rung or a higher one,
   whatever else is running. It only says to wait while a job is running, and only ends when none is.
-- A report is refused exactly in the cases above, and then changes nothing. Otherwise it's added to
-  its candidate's path, and no other path changes.
+- Of those that are due on a rung, the best on the rung below goes first, or on rung 0 the lowest
+  id.
+- A report is refused exactly in the cases above, with an error that applies to it, and then changes
+  nothing. Otherwise it's added to its candidate's path, and no other path changes.
 - The leader has the best score on the highest rung that has any.
-- No sum of effort overflows and no index is out of range. An unknown id is checked at run time.
+- Each status means what's said above, and the path of a finished or failed candidate never changes.
+- The standings list each candidate once, with its own status and path, starting with the leader.
+  Those with a score on a higher rung come first, and two that have reached the same rung are
+  ordered by their scores on that rung alone. A tie, or having no score, is settled by id.
+- `candidate(id)` is the one that was supplied at that position, until you edit it. No other call
+  changes a candidate, and replacing one leaves the others, the plan and the paths alone.
+- No sum of effort overflows, and no index is out of range if the ids that you pass are known.
 
-The proofs are checked for the candidate types that the demo and the large script use. The scheduler
-never looks inside a candidate.
+**Where the proofs stop.** They're checked for the candidate types that this project uses, and the
+one about replacing a candidate only for `Int`. The scheduler never looks inside a candidate. They
+take your scores and your `used` on trust, and don't say that a search ends, since that needs every
+job to be reported.
 
-Only tested, mostly by playing random searches against a slow model: which candidate goes first when
-several are due on one rung, the statuses, and the contents and order of the standings. The demo's
-workers are tested by simulation.
+**Checked at run time:** that an id is known, that a `Job` which you build has `0 <= from < to`, and
+that a candidate's crashes on one rung number at most 2^56. Each panics otherwise.
+
+**Only tested:** that an unknown id does panic, which `PlanError` a bad plan gets, which error a NaN
+gets if its report has another fault too, and the errors' texts. The demo's workers are tested by
+simulation, and a script runs a search of 10,000 candidates.
+
+Random searches are also played against a slow model that shares no logic with the scheduler. They
+include ties, infinite scores, efforts and budgets up to the largest `Int`, and reports that are
+repeated, garbled or invalid.
