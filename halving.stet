@@ -353,9 +353,11 @@ fn Scheduler.standing_order(self) -> List<Size> {
 
   var order = List<Size>()
   for rung in reverse 0..@rankings.size {
+    // Those who got further are already listed.
     invariant @is_in_order(order)
 
     for at, entry in @rankings[rung].entries {
+      // So are this rung's better scores, and everyone listed stands above all who are left.
       invariant @is_in_order(order)
       invariant every id in order { @paths[id].scores.size > rung }
       invariant every id, path in @paths {
@@ -374,6 +376,7 @@ fn Scheduler.standing_order(self) -> List<Size> {
   }
 
   for candidate, path in @paths {
+    // Everyone with a score or a lower id is listed, and nobody else is.
     invariant @is_in_order(order)
     invariant every id in order { id < candidate or @paths[id].scores.size > 0 }
     invariant every id, other in @paths {
