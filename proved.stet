@@ -1,6 +1,6 @@
 // Laws about the package's calls, each on a function that makes them. Users can't import this file.
 
-import ./halving { Scheduler }
+import ./halving { Job, Scheduler }
 
 // Editing a candidate in place changes that one alone, and nothing about the search.
 pub fn replace_candidate(edit scheduler: Scheduler<Int>, id: Size, value: Int) {
@@ -13,4 +13,25 @@ pub fn replace_candidate(edit scheduler: Scheduler<Int>, id: Size, value: Int) {
   claim scheduler.plan == old scheduler.plan and identical(scheduler.paths, old scheduler.paths)
 
   scheduler.candidate(id) = value
+}
+
+// Whatever numbers a worker sends back, they can be checked without a panic, and are only taken for
+// a running job if they're exactly that job's.
+pub fn is_reply_expected(
+  scheduler: Scheduler<Int>,
+  candidate: Int,
+  rung: Int,
+  from: Int,
+  to: Int,
+  retry: Int,
+) -> Bool {
+  claim never panics
+  claim result == any path in scheduler.paths {
+    path.running is some(sent)
+      and (sent.candidate, sent.rung, sent.from, sent.to, sent.retry)
+        == (candidate, rung, from, to, retry)
+  }
+
+  job = Job { candidate, rung, from, to, retry }
+  scheduler.is_running(job)
 }
