@@ -17,7 +17,8 @@
 4. Scores from different rungs are never compared. The leader has the best score on the highest
    rung that has any.
 5. A slow trial holds nobody up: if a job is due and the budget covers it, a job is handed out.
-6. A report that's repeated, late or invalid is refused, and changes nothing.
+6. A report that's repeated, late or invalid is refused, and changes nothing. No numbers in a
+   worker's reply make `Job.of` panic.
 
 ## Other rules
 - Of two equal scores, the candidate that was supplied first ranks higher. Infinities are scores.

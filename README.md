@@ -70,6 +70,7 @@ Effort is a whole number in a unit of your choice. Rungs and candidate ids are c
 | `next()` | Returns `:run(job)` and reserves its cost; or `:wait`, until a running job is reported; or `:done(:out_of_budget)` or `:done(:out_of_candidates)`. A job says to take `job.candidate` from effort `job.from` to `job.to`. |
 | `report(job, score)` | Records a score, and charges the job's cost. Add `used: n` if it took less. |
 | `report_crash(job)` | Records that a job gave no score. It takes `used` too. Call it for a trial that you give up on as well, since its effort stays reserved until you do. |
+| `Job.of(candidate, rung, from, to, retry)` | Rebuilds a job from the numbers in a worker's reply, or returns none if no job could have them. A job can also be a field of a JSON message of yours, and is checked as it's decoded. |
 | `leader()` | The best score on the highest rung that has any. |
 | `standings()` | Everyone, best first, with a status and a path: scores by rung, every trial, and effort spent. |
 | `candidate(id)`, `status(id)`, `paths[id]` | One candidate, which you can edit in place, its status and its path. An unknown id panics. |
@@ -102,6 +103,8 @@ A plan is accepted exactly when it makes sense. For every such plan, and any ord
   id.
 - A report is refused exactly in the cases above, with an error that applies to it, and then changes
   nothing. Otherwise it's added to its candidate's path, and no other path changes.
+- `Job.of` never panics, and its job only counts as running if all five numbers are those of one
+  that is.
 - The leader has the best score on the highest rung that has any.
 - Each status means what's said above, and the path of a finished or failed candidate never changes.
 - The standings list each candidate once, with its own status and path, starting with the leader.
@@ -116,8 +119,9 @@ one about replacing a candidate only for `Int`. The scheduler never looks inside
 take your scores and your `used` on trust, and don't say that a search ends, since that needs every
 job to be reported.
 
-**Checked at run time:** that an id is known, that a `Job` which you build has `0 <= from < to`, and
-that a candidate's crashes on one rung number at most 2^56. Each panics otherwise.
+**Checked at run time:** that an id is known, that a `Job` which you build with braces is one that
+`Job.of` would give, and that a candidate's crashes on one rung number at most 2^56. Each panics
+otherwise.
 
 **Only tested:** that an unknown id does panic, which `PlanError` a bad plan gets, which error a NaN
 gets if its report has another fault too, and the errors' texts. The demo's workers are tested by

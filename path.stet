@@ -4,7 +4,8 @@ import ./plan { Plan }
 import ./ranking { Score }
 
 // A piece of work for the caller: take a candidate from one total of effort to another, and then
-// score it. A job is plain data, so it can be sent to a worker and rebuilt from the reply.
+// score it. A job is plain data, so it can be sent to a worker, and rebuilt from the reply by
+// `Job.of`.
 pub data Job {
   // The candidate's id, which is its position in the list that the scheduler was given.
   candidate: Size,
@@ -22,6 +23,25 @@ pub data Job {
   // replaces, so a late report from a worker that was given up on can't be mistaken for its own.
   retry: Size = 0,
 } where 0 <= from < to
+
+// The job with these fields, or none if no job could have them. Use it for numbers from outside,
+// on which braces would panic.
+pub fn Job.of(candidate: Int, rung: Int, from: Int, to: Int, retry: Int) -> Job? {
+  claim every job: Job {
+    (result == job)
+      == ((job.candidate, job.rung, job.from, job.to, job.retry)
+        == (candidate, rung, from, to, retry))
+  }
+
+  if not 0 <= from < to { return none }
+  Job {
+    candidate: try Size.of(candidate),
+    rung: try Size.of(rung),
+    from,
+    to,
+    retry: try Size.of(retry),
+  }
+}
 
 // The effort that's reserved for this job, which is the most that it may use.
 pub fn Job.cost(self) -> Int {

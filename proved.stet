@@ -32,6 +32,6 @@ pub fn is_reply_expected(
         == (candidate, rung, from, to, retry)
   }
 
-  job = Job { candidate, rung, from, to, retry }
+  job = Job.of(candidate, rung, from, to, retry) else return false
   scheduler.is_running(job)
 }

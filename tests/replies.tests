@@ -10,7 +10,7 @@ fn search() -> Scheduler<Text> {
 // A reply is the job's five numbers, in order. Returns whether it was accepted.
 fn Scheduler.report_reply(edit self, reply: [Int; 5]) -> Bool {
   [candidate, rung, from, to, retry] = reply
-  job = Job { candidate, rung, from, to, retry }
+  job = Job.of(candidate, rung, from, to, retry) else return false
   @report(job, 0.5) catch :not_running { return false }
   true
 }
