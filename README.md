@@ -97,6 +97,8 @@ A plan is accepted exactly when it makes sense. For every such plan, and any ord
   moment, ranked among that rung's scores alone.
 - A candidate climbs one rung at a time, runs one job at a time, and is never given a rung again
   except as a retry that the plan allows after a crash.
+- No call removes a trial from a path or refunds its charge, and a job only stops running by
+  becoming a trial.
 - If a job is due and the budget covers it, `next` hands out a job on that rung or a higher one,
   whatever else is running. It only says to wait while a job is running, and only ends when none is.
 - Of those that are due on a rung, the best on the rung below goes first, or on rung 0 the lowest

@@ -107,6 +107,20 @@ pub type Scheduler<Candidate: Owned> {
     }
   }
 
+  // Nothing is forgotten, so no charge is refunded. A job only stops running by becoming a trial.
+  claim every pub method except [candidate] {
+    every id, earlier in old @paths { continues(@paths[id], earlier) }
+  }
+
+  // Whichever call starts a job, its candidate was due on that rung.
+  claim every pub method except [candidate] {
+    every id, earlier in old @paths {
+      if @paths[id].running is some(job) and earlier.running != job {
+        (old self).is_due(id, job.rung)
+      }
+    }
+  }
+
 // Candidates are started in the order given, and each one's id is its position in the list.
 pub fn Scheduler.new(take candidates: List<Candidate>, take plan: Plan) -> Scheduler<Candidate>
     fails PlanError {
@@ -450,6 +464,17 @@ spec fn Scheduler.has_ended(
       earlier.scores + if outcome is :scored(score) { [score] } else { [] },
     )
     and path.running is none
+}
+
+// Whether a path has all the trials that it had earlier, and its job then is still running or is
+// the only new one.
+spec fn continues(path: Path, earlier: Path) -> Bool {
+  if earlier.running is some(job) and path.running != job {
+    last = path.trials.last() else return false
+    last.job == job and identical(path.trials, earlier.trials + [last])
+  } else {
+    identical(path.trials, earlier.trials)
+  }
 }
 
 spec fn Scheduler.can_afford(self, rung: Int) -> Bool {
