@@ -97,6 +97,8 @@ A plan is accepted exactly when it makes sense. For every such plan, and any ord
   moment, ranked among that rung's scores alone.
 - A candidate climbs one rung at a time, runs one job at a time, and is never given a rung again
   except as a retry that the plan allows after a crash.
+- A candidate gets at most `rungs.size * (1 + retries)` jobs, so a search ends if you keep asking for
+  jobs and reporting them.
 - No call removes a trial from a path or refunds its charge, and a job only stops running by
   becoming a trial.
 - If a job is due and the budget covers it, `next` hands out a job on that rung or a higher one,
@@ -118,8 +120,7 @@ A plan is accepted exactly when it makes sense. For every such plan, and any ord
 
 **Where the proofs stop.** They're checked for the candidate types that this project uses, and the
 one about replacing a candidate only for `Int`. The scheduler never looks inside a candidate. They
-take your scores and your `used` on trust, and don't say that a search ends, since that needs every
-job to be reported.
+take your scores and your `used` on trust.
 
 **Checked at run time:** that an id is known, that a `Job` which you build with braces is one that
 `Job.of` would give, and that a candidate's crashes on one rung number at most 2^56. Each panics

@@ -93,6 +93,16 @@ pub type Scheduler<Candidate: Owned> {
     path.crashes + Int(path.running is not none) <= 1 + @plan.retries
   }
 
+  // Nor had they more on the rungs that they've completed.
+  claim every path in @paths {
+    path.trials.size <= path.scores.size * (1 + @plan.retries) + path.crashes
+  }
+
+  // So a search runs out of jobs to hand out, even if every report says that it used no effort.
+  claim every path in @paths {
+    path.trials.size + Int(path.running is not none) <= @plan.rungs.size * (1 + @plan.retries)
+  }
+
   // The plan is fixed, and a candidate only changes when the caller edits it.
   claim every pub method except [candidate] {
     @plan == old @plan
