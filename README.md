@@ -88,7 +88,8 @@ whole search took 4 ms for 1,000 candidates, 0.15 s for 10,000 and 30 s for 100,
 
 ## What's proved
 
-A plan is accepted exactly when it makes sense. For every such plan, and any order of calls:
+A plan is accepted exactly when it makes sense, and otherwise its error names a fault that it has.
+For every accepted plan, and any order of calls:
 
 - Effort spent plus effort reserved never exceeds the budget, and `available()` is the rest. A job
   reserves the cost that the plan gives it, and when it ends it's charged once, for no more than
@@ -126,9 +127,9 @@ take your scores and your `used` on trust.
 `Job.of` would give, and that a candidate's crashes on one rung number at most 2^56. Each panics
 otherwise.
 
-**Only tested:** that an unknown id does panic, which `PlanError` a bad plan gets, which error a NaN
-gets if its report has another fault too, and the errors' texts. The demo's workers are tested by
-simulation, and a script runs a search of 10,000 candidates.
+**Only tested:** the defaults of `top`, `resumes`, `retries` and `used`, that an unknown id does
+panic, that a job survives JSON, and the errors' texts. The demo's workers are tested by simulation,
+and a script runs a search of 10,000 candidates.
 
 Random searches are also played against a slow model that shares no logic with the scheduler. They
 include ties, infinite scores, efforts and budgets up to the largest `Int`, and reports that are

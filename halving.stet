@@ -135,6 +135,7 @@ pub type Scheduler<Candidate: Owned> {
 pub fn Scheduler.new(take candidates: List<Candidate>, take plan: Plan) -> Scheduler<Candidate>
     fails PlanError {
   claim succeeds == (old plan).is_valid()
+  claim if fails PlanError(fault) { (old plan).has_fault(fault) }
   claim if succeeds {
     result.plan == old plan and result.spent == 0 and result.reserved == 0
   }
@@ -271,8 +272,8 @@ pub fn Scheduler.report(edit self, job: Job, score: F64, used: Int? = none) fail
   claim if fails { identical(self, old self) }
   claim if succeeds { @has_ended(old self, job, :scored(score), used) }
 
-  // The error names something that really is wrong.
-  claim if fails :not_a_number { score.is_nan() }
+  // The error names something that really is wrong, and a NaN comes before any other fault.
+  claim (fails :not_a_number) == score.is_nan()
   claim if fails :not_running { not @is_running(job) }
   claim if fails :bad_effort { @is_running(job) and not @accepts(job, used) }
 

@@ -6,6 +6,8 @@ pub type Goal = highest | lowest
 pub data Fraction { numerator: Int, denominator: Int }
 
 pub fn Fraction.new(numerator: Int, denominator: Int) -> Fraction {
+  claim result.numerator == numerator and result.denominator == denominator
+
   Fraction { numerator, denominator }
 }
 
@@ -60,8 +62,21 @@ internal spec fn Plan.is_valid(self) -> Bool {
     and @retries >= 0
 }
 
+// Whether the plan really has this fault.
+internal spec fn Plan.has_fault(self, fault: PlanError) -> Bool {
+  match fault {
+    :negative_budget => @budget < 0
+    :no_rungs => @rungs.is_empty()
+    :rung_too_small(rung) =>
+      @rungs.get(rung) is some(effort) and effort <= (@rungs.get(rung - 1) else 0)
+    :bad_fraction => not @top.is_valid()
+    :negative_retries => @retries < 0
+  }
+}
+
 internal fn Plan.validate(self) fails PlanError {
   claim succeeds == @is_valid()
+  claim if fails PlanError(fault) { @has_fault(fault) }
 
   if @budget < 0 { fail :negative_budget }
   if @rungs.is_empty() { fail :no_rungs }
