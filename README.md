@@ -118,14 +118,14 @@ For every accepted plan, and any order of calls:
 - `candidate(id)` is the one that was supplied at that position, until you edit it. No other call
   changes a candidate, and replacing one leaves the others, the plan and the paths alone.
 - No sum of effort overflows, and no index is out of range if the ids that you pass are known.
+  `next`, `report` and `report_crash` never panic, unless memory runs out.
 
 **Where the proofs stop.** They're checked for the candidate types that this project uses, and the
 one about replacing a candidate only for `Int`. The scheduler never looks inside a candidate. They
 take your scores and your `used` on trust.
 
-**Checked at run time:** that an id is known, that a `Job` which you build with braces is one that
-`Job.of` would give, and that a candidate's crashes on one rung number at most 2^56. Each panics
-otherwise.
+**Checked at run time:** that an id is known, and that a `Job` which you build with braces is one
+that `Job.of` would give. Each panics otherwise.
 
 **Only tested:** the defaults of `top`, `resumes`, `retries` and `used`, that an unknown id does
 panic, that a job survives JSON, and the errors' texts. The demo's workers are tested by simulation,

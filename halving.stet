@@ -174,6 +174,8 @@ pub fn Scheduler.available(self) -> Int {
 
 // Hands out a job and reserves its cost: a promotion if one is due, or else a new candidate.
 pub fn Scheduler.next(edit self) -> Step {
+  claim never panics
+
   // A job's cost is reserved, and nothing else changes the totals.
   claim @spent == old @spent
   claim @reserved == old @reserved + if result is :run(job) { job.to - job.from } else { 0 }
@@ -268,6 +270,7 @@ fn Scheduler.first_due(self, rung: Size) -> Size? {
 // Records a job's score. The job is charged its whole cost, unless `used` says that it took less.
 // A report that's refused changes nothing, so the job is still running if it was before.
 pub fn Scheduler.report(edit self, job: Job, score: F64, used: Int? = none) fails ReportError {
+  claim never panics
   claim succeeds == ((old self).accepts(job, used) and not score.is_nan())
   claim if fails { identical(self, old self) }
   claim if succeeds { @has_ended(old self, job, :scored(score), used) }
@@ -284,6 +287,7 @@ pub fn Scheduler.report(edit self, job: Job, score: F64, used: Int? = none) fail
 // Records that a job ended without a score, or that you've given up on it. Nobody can tell how far
 // it got, so it's charged its whole cost, unless `used` says that it took less.
 pub fn Scheduler.report_crash(edit self, job: Job, used: Int? = none) fails ReportError {
+  claim never panics
   claim succeeds == (old self).accepts(job, used)
   claim if fails { identical(self, old self) }
   claim if succeeds { @has_ended(old self, job, :crashed, used) }
