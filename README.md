@@ -15,7 +15,8 @@ Add it to your project with `stet add PATH/TO/THIS/FOLDER local/halving`.
 import local/halving { Plan, Scheduler }
 import random
 
-// Stands in for a real trial, such as training a model up to this many epochs.
+// Stands in for a real trial, such as training a model up to this many epochs. It gives none
+// if it crashes, and one that diverges could give a NaN.
 fn loss(rate: F64, epochs: Int) -> F64? {
   if rate > 0.8 { none } else { (rate - 0.3).abs() + 1.0 / F64(epochs) }
 }
@@ -27,7 +28,7 @@ fn main() {
 
   // With one job out at a time, there's never a reason to wait.
   while search.next() is :run(job) {
-    if loss(search.candidate(job.candidate), job.to) is some(score) {
+    if loss(search.candidate(job.candidate), job.to) is some(score) and not score.is_nan() {
       search.report(job, score)
     } else {
       search.report_crash(job)
