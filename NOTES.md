@@ -9,6 +9,20 @@
   to spare.
 - **What if a trial uses more effort than it was given?** Recording that could break the budget, so
   the report is refused, and the job stays open. The caller has to stop a trial at its allowance.
+- **Should effort be held back for the higher rungs?** None is. With a budget of 100 and rungs of 1,
+  3 and 9, starting 100 candidates at once promotes nobody. One at a time, 100 that each beat the
+  last use it up when only 16 have started. A share of the budget for each rung would prevent both,
+  but would sometimes keep a worker idle.
+- **Does a trial that used less than its cost still reach its rung?** It's taken to: `used` only
+  lowers the charge. After `used: 4` on a job from 0 to 10, the next job starts from 10. If `used`
+  should mean progress, that job would start from 4, and cost 6 more.
+- **Can a candidate that has failed be the leader?** Yes, by the score that it earned before it
+  crashed. The alternative is to name the best one that hasn't failed.
+- **Should a retry come before someone new?** It does, so with generous retries, one candidate that
+  always crashes can use the whole budget before another starts. Retries could go last instead.
+- **Should a job from another scheduler be refused?** A job is known only by its fields, so one that
+  matches a running job is accepted, and its score goes to the wrong candidate. Refusing it would
+  need an id for each search, from the caller.
 
 ## Rules that must always hold
 1. Effort spent plus effort reserved never exceeds the total budget, and each job is charged once.
@@ -34,4 +48,3 @@
 - The standings put higher rungs first, and then better scores. Those with no score come last, by id.
 - A report with several faults is refused for the first of these: a NaN, a job that isn't running,
   a bad effort.
-- A job is known only by its fields, so report it to the scheduler that handed it out.

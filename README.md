@@ -47,6 +47,9 @@ fn main() {
 the scores so far. If each is a little better than the last, each one gets promoted, and the budget
 runs out before the later ones have started.
 
+**Ask for a job only when a worker is free.** No effort is held back for promotions, so taking every
+job on offer at once can spend the whole budget on rung 0.
+
 [demo/main.stet](demo/main.stet) is a fuller program, in which four workers share a scheduler,
 resume from checkpoints and sometimes crash.
 
@@ -72,7 +75,7 @@ Effort is a whole number in a unit of your choice. Rungs and candidate ids are c
 | `report(job, score)` | Records a score, and charges the job's cost. Add `used: n` if it took less. |
 | `report_crash(job)` | Records that a job gave no score. It takes `used` too. Call it for a trial that you give up on as well, since its effort stays reserved until you do. |
 | `Job.of(candidate, rung, from, to, retry)` | Rebuilds a job from the numbers in a worker's reply, or returns none if no job could have them. A job can also be a field of a JSON message of yours, and is checked as it's decoded. |
-| `leader()` | The best score on the highest rung that has any. |
+| `leader()` | The best score on the highest rung that has any. Its candidate may have failed since, so see its `status` if that matters. |
 | `standings()` | Everyone, best first, with a status and a path: scores by rung, every trial, and effort spent. |
 | `candidate(id)`, `status(id)`, `paths[id]` | One candidate, which you can edit in place, its status and its path. An unknown id panics. |
 | `spent`, `reserved`, `available()` | Where the budget stands. |
@@ -82,7 +85,8 @@ and `failed` once it has crashed with no retry left. Otherwise it's `waiting` un
 and `paused` after that.
 
 A report fails with a `ReportError`, and changes nothing, if its job isn't running, `used` is
-negative or more than the job's cost, or the score is NaN. Report a NaN as a crash.
+negative or more than the job's cost, or the score is NaN. Report a NaN as a crash. A job is known
+only by its fields, so report it to the scheduler that handed it out.
 
 Each call to `next` or `report` takes time in proportion to the number of candidates. Scheduling a
 whole search took 4 ms for 1,000 candidates, 0.15 s for 10,000 and 30 s for 100,000.
