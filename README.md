@@ -103,8 +103,8 @@ For every accepted plan, and any order of calls:
   moment, ranked among that rung's scores alone.
 - A candidate climbs one rung at a time, runs one job at a time, and is never given a rung again
   except as a retry that the plan allows after a crash.
-- A candidate gets at most `rungs.size * (1 + retries)` jobs, so a search ends if you keep asking for
-  jobs and reporting them.
+- A candidate gets at most `rungs.size * (1 + retries)` jobs, so a search ends if you keep asking
+  for jobs and reporting them.
 - No call removes a trial from a path or refunds its charge, and a job only stops running by
   becoming a trial.
 - If a job is due and the budget covers it, `next` hands out a job on that rung or a higher one,
