@@ -10,6 +10,7 @@ must only panic explicitly
 
 part proofs/rankings, proofs/standings
 
+import ./pacing
 import ./path as paths
 import ./plan as plans
 import ./ranking { Entry, Ranking }
@@ -24,6 +25,7 @@ pub type Score = ranking.Score
 pub type Outcome = paths.Outcome
 pub type Status = paths.Status
 pub type Path = paths.Path
+pub type Forecast = pacing.Forecast
 
 // What to do next. After `wait`, ask again once a running job has been reported.
 pub type Step = run(Job) | wait | done(Ending)
@@ -433,6 +435,15 @@ pub fn Scheduler.status(self, id: Size) -> Status {
   claim (result is :paused) == (is_idle and has_tries and 0 < path.scores.size < @plan.rungs.size)
 
   @paths[id].status(@plan)
+}
+
+// How a paced search of this many candidates ends, if nothing crashes and every job uses its whole
+// cost. The plan needn't ask for pacing.
+pub fn forecast(plan: Plan, candidates: Int) -> Forecast fails PlanError {
+  require candidates >= 0
+
+  plan.validate()
+  pacing.largest_search(plan, candidates)
 }
 
 // The claims above are written in terms of these definitions, which are never compiled.

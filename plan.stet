@@ -11,6 +11,13 @@ pub fn Fraction.new(numerator: Int, denominator: Int) -> Fraction {
   Fraction { numerator, denominator }
 }
 
+// This fraction of a count, rounded down.
+internal fn Fraction.share_of(self, count: Int) -> Int {
+  require 0 < @numerator <= @denominator, count >= 0
+
+  Int(i128(count) * @numerator / @denominator)
+}
+
 // Effort is a whole number, in any unit that suits the trials, such as epochs, samples or seconds.
 pub data Plan {
   // The most effort that all the trials together may use.
@@ -94,4 +101,11 @@ internal fn Plan.head_start(self, rung: Size) -> Int {
   require rung < @rungs.size
 
   if @resumes and rung > 0 { @rungs[rung - 1] } else { 0 }
+}
+
+// What a job on this rung costs.
+internal fn Plan.cost(self, rung: Size) -> Int {
+  require rung < @rungs.size, 0 <= @head_start(rung) <= @rungs[rung]
+
+  @rungs[rung] - @head_start(rung)
 }

@@ -47,7 +47,7 @@ pub fn Ranking.top_size(self, top: Fraction) -> Size {
   claim result * top.denominator <= @entries.size * top.numerator < (result + 1) * top.denominator
   claim result <= @entries.size
 
-  Size(i128(@entries.size) * top.numerator / top.denominator)
+  top.share_of(@entries.size)
 }
 
 // An entry's position is the number of entries that beat it.
