@@ -60,6 +60,9 @@ pub type Scheduler<Candidate: Owned> {
   // The scores that have been reported on each rung.
   rankings: List<Ranking>,
 
+  // How many candidates have been given a job on each rung. Above rung 0, each has taken a place.
+  entered: List<Int>,
+
   // The effort that has been charged for jobs that have ended.
   pub readonly spent: Int = 0,
 
@@ -155,6 +158,7 @@ pub fn Scheduler.new(take candidates: List<Candidate>, take plan: Plan) -> Sched
   Scheduler {
     paths: List.filled(candidates.size, Path.new()),
     rankings: List.filled(plan.rungs.size, Ranking(plan.goal)),
+    entered: List.filled(plan.rungs.size, 0),
     plan,
     candidates,
   }
@@ -174,7 +178,7 @@ pub fn Scheduler.available(self) -> Int {
   @plan.budget - @spent - @reserved
 }
 
-// Hands out a job and reserves its cost: a promotion if one is due, or else a new candidate.
+// Hands out a job and reserves its cost. Higher rungs go first, or lower ones in a paced search.
 pub fn Scheduler.next(edit self) -> Step {
   claim never panics
 
@@ -203,11 +207,13 @@ pub fn Scheduler.next(edit self) -> Step {
 
   // Of those that are due on a rung, the best on the rung below goes first, or on rung 0 the first
   // that was supplied.
-  claim if result is :run(job) { (old self).is_first_due(job.candidate, job.rung) }
+  claim if result is :run(job) and not @plan.paced {
+    (old self).is_first_due(job.candidate, job.rung)
+  }
 
-  // Work that's due and affordable is never held back, whatever else is running.
+  // Without pacing, work that's due and affordable is never put off, whatever else is running.
   claim every rung in 0..@plan.rungs.size {
-    if (old self).has_due(rung) and (old self).can_afford(rung) {
+    if not @plan.paced and (old self).has_due(rung) and (old self).can_afford(rung) {
       result is :run(job) and job.rung >= rung
     }
   }
@@ -217,16 +223,17 @@ pub fn Scheduler.next(edit self) -> Step {
     (result is :wait) == any path in @paths { path.running is not none }
   }
 
-  claim if result is :done(ending) {
+  claim if result is :done(ending) and not @plan.paced {
     (ending is :out_of_budget) == any rung in 0..@plan.rungs.size { (old self).has_due(rung) }
   }
 
-  step = @choose()
+  step = if @plan.paced { @choose_paced() } else { @choose() }
   if step is :run(job) {
     proof paths.next_rung_has_only_crashes(@paths[job.candidate], job.rung)
     @paths[job.candidate].start(job)
     proof other_rankings_stand(@rankings, old @paths, job.candidate, @paths[job.candidate])
     @reserved += job.cost()
+    if job.retry == 0 { @entered[job.rung] += 1 }
   }
 
   step
@@ -237,15 +244,7 @@ pub fn Scheduler.next(edit self) -> Step {
 fn Scheduler.choose(self) -> Step {
   var ending = Ending.out_of_candidates
   for rung in reverse 0..@plan.rungs.size {
-    candidate = @first_due(rung) else continue
-    job = Job {
-      candidate,
-      rung,
-      from: @plan.head_start(rung),
-      to: @plan.rungs[rung],
-      retry: @paths[candidate].crashes,
-    }
-
+    job = @first_due(rung, _ => true) else continue
     if job.cost() <= @available() { return :run(job) }
     ending = :out_of_budget
   }
@@ -253,20 +252,44 @@ fn Scheduler.choose(self) -> Step {
   if @reserved > 0 { :wait } else { :done(ending) }
 }
 
-// The candidate that has the best right to a job on this rung, if any has. A retry gets no
-// special treatment, so a candidate that has dropped out of the top since it crashed has to wait.
-fn Scheduler.first_due(self, rung: Size) -> Size? {
-  require rung < @rankings.size
-  claim if result is some(id) { @is_first_due(id, rung) } else { not @has_due(rung) }
-
-  if rung == 0 {
-    return @paths.find_where(path => path.is_ready_for(0, @plan.retries))
+// Lower rungs come first, so that promotions are judged on as many scores as possible.
+fn Scheduler.choose_paced(self) -> Step {
+  var ending = Ending.out_of_candidates
+  for rung in 0..@plan.rungs.size {
+    has_place = rung > 0 and @entered[rung] < @rankings[rung - 1].top_size(@plan.top)
+    job = @first_due(rung, path => has_place or not path.needs_place()) else continue
+    if job.cost() <= @available() { return :run(job) }
+    ending = :out_of_budget
   }
 
-  below = @rankings[rung - 1]
-  top = below.entries[..below.top_size(@plan.top)]
-  proof positions_are_ranks(below, @paths, rung - 1)
-  top.first_where(entry => @paths[entry.candidate].is_ready_for(rung, @plan.retries))?.candidate
+  if @reserved > 0 { :wait } else { :done(ending) }
+}
+
+// The job of the candidate that has the best right to this rung, of those whose paths pass the
+// test. A retry gets no special treatment, so a candidate that has dropped out of the top since it
+// crashed has to wait.
+fn Scheduler.first_due(self, rung: Size, passes: pure fn(Path) -> Bool) -> Job? {
+  require rung < @rankings.size
+
+  candidate = if rung == 0 {
+    try @paths.find_where(path => path.is_ready_for(0, @plan.retries) and passes(path))
+  } else {
+    below = @rankings[rung - 1]
+    top = below.entries[..below.top_size(@plan.top)]
+    proof positions_are_ranks(below, @paths, rung - 1)
+    try top.first_where(entry => {
+      path = @paths[entry.candidate]
+      path.is_ready_for(rung, @plan.retries) and passes(path)
+    })?.candidate
+  }
+
+  Job {
+    candidate,
+    rung,
+    from: @plan.head_start(rung),
+    to: @plan.rungs[rung],
+    retry: @paths[candidate].crashes,
+  }
 }
 
 // Records a job's score. The job is charged its whole cost, unless `used` says that it took less.

@@ -36,6 +36,9 @@ pub data Plan {
 
   // How many more tries a candidate gets on each rung, if its trial crashes.
   retries: Int = 0,
+
+  // Whether each rung has a limited number of places, and effort is held back to fill them.
+  paced: Bool = false,
 }
 
 pub type PlanError =
