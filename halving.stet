@@ -30,7 +30,7 @@ pub type Forecast = pacing.Forecast
 // What to do next. After `wait`, ask again once a running job has been reported.
 pub type Step = run(Job) | wait | done(Ending)
 
-// Why a search is over: a job is due that the budget can't cover, or no job is due at all.
+// Why a search is over: a job is due that lacks only the effort, or there's no such job.
 pub type Ending = out_of_budget | out_of_candidates
 
 pub data Leader { candidate: Size, rung: Size, score: Score }
@@ -62,6 +62,9 @@ pub type Scheduler<Candidate: Owned> {
 
   // How many candidates have been given a job on each rung. Above rung 0, each has taken a place.
   entered: List<Int>,
+
+  // How many of those have a score there, or a job that may still give one.
+  live: List<Int>,
 
   // The effort that has been charged for jobs that have ended.
   pub readonly spent: Int = 0,
@@ -159,6 +162,7 @@ pub fn Scheduler.new(take candidates: List<Candidate>, take plan: Plan) -> Sched
     paths: List.filled(candidates.size, Path.new()),
     rankings: List.filled(plan.rungs.size, Ranking(plan.goal)),
     entered: List.filled(plan.rungs.size, 0),
+    live: List.filled(plan.rungs.size, 0),
     plan,
     candidates,
   }
@@ -171,11 +175,19 @@ pub fn Scheduler.candidate(self, id: Size) -> edit Candidate {
   @candidates[id]
 }
 
-// The effort that's neither spent nor reserved.
+// The effort that's neither spent nor reserved. It includes any that's held back.
 pub fn Scheduler.available(self) -> Int {
   claim result >= 0 and result + @spent + @reserved == @plan.budget
 
   @plan.budget - @spent - @reserved
+}
+
+// The cost of the promotions still to be handed out, if all jobs give a score from now on and
+// nobody else starts or is retried. It's 0 without pacing.
+pub fn Scheduler.held_back(self) -> Int {
+  if not @plan.paced { return 0 }
+  pacing.cost_to_fill(@plan, @entered, @live, @available())
+    else panic("the budget always covers the effort that's held back")
 }
 
 // Hands out a job and reserves its cost. Higher rungs go first, or lower ones in a paced search.
@@ -233,6 +245,7 @@ pub fn Scheduler.next(edit self) -> Step {
     @paths[job.candidate].start(job)
     proof other_rankings_stand(@rankings, old @paths, job.candidate, @paths[job.candidate])
     @reserved += job.cost()
+    @live[job.rung] += 1
     if job.retry == 0 { @entered[job.rung] += 1 }
   }
 
@@ -258,11 +271,26 @@ fn Scheduler.choose_paced(self) -> Step {
   for rung in 0..@plan.rungs.size {
     has_place = rung > 0 and @entered[rung] < @rankings[rung - 1].top_size(@plan.top)
     job = @first_due(rung, path => has_place or not path.needs_place()) else continue
-    if job.cost() <= @available() { return :run(job) }
+
+    // A promotion is paid for by the effort that was held back for its place.
+    if @paths[job.candidate].needs_place() or @has_room_for(job) { return :run(job) }
     ending = :out_of_budget
+
+    // No other newcomer or retry on this rung would fit either, but a promotion may be behind it.
+    if has_place and @first_due(rung, path => path.needs_place()) is some(promotion) {
+      return :run(promotion)
+    }
   }
 
   if @reserved > 0 { :wait } else { :done(ending) }
+}
+
+// Whether the budget covers a newcomer's job or a retry, and all that would then be held back.
+fn Scheduler.has_room_for(self, job: Job) -> Bool {
+  left = @available() - job.cost()
+  var live = copy @live
+  live[job.rung] += 1
+  left >= 0 and pacing.cost_to_fill(@plan, @entered, live, left) is not none
 }
 
 // The job of the candidate that has the best right to this rung, of those whose paths pass the
@@ -342,6 +370,8 @@ fn Scheduler.settle(edit self, trial: Trial) fails ReportError {
       job.rung,
       Entry { candidate: job.candidate, score },
     )
+  } else {
+    @live[job.rung] -= 1
   }
 
   proof other_rankings_stand(before.rankings, before.paths, job.candidate, @paths[job.candidate])

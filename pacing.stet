@@ -6,6 +6,20 @@ import ./plan { Plan }
 // How a paced search ends: the number of scores on each rung, and the effort spent on them all.
 pub data Forecast { scores: List<Int>, effort: Int }
 
+// The cost of filling every place, present or still to open, or none if that's over the limit. For
+// each rung, `entered` is how many places are taken, and `live` is how many scores it has or
+// awaits.
+pub fn cost_to_fill(plan: Plan, entered: [Int], live: [Int], limit: Int) -> Int? {
+  var effort = 0, scores = live[0]
+  for rung in 1..plan.rungs.size {
+    unfilled = plan.top.share_of(scores) - entered[rung]
+    effort = try add_jobs(effort, unfilled, plan.cost(rung), limit)
+    scores = live[rung] + unfilled
+  }
+
+  effort
+}
+
 // The search that starts as many of the candidates as the budget can see through to the end.
 pub fn largest_search(plan: Plan, candidates: Int) -> Forecast {
   proved require plan.is_valid() and candidates >= 0

@@ -1,6 +1,6 @@
 // Paced searches, in which each candidate's score is its id.
 
-import halving { Job, Plan, Scheduler }
+import halving { Job, Leader, Plan, Scheduler, forecast }
 
 fn paced(budget: Int, take rungs: List<Int>, retries: Int = 0) -> Plan {
   Plan { budget, rungs, goal: :highest, retries, paced: true }
@@ -85,4 +85,107 @@ test "a newcomer goes before a promotion" {
   for _ in 0..3 { _ = scheduler.next() }
   scheduler.score([0, 1, 2])
   expect scheduler.ask() == [(3, 0), (2, 1)]
+}
+
+fn down_from(high: Int, low: Int) -> List<Int> { List.filled_by(high - low + 1, at => high - at) }
+
+test "effort is held back, so that starting everyone at once still reaches the last rung" {
+  var scheduler = search(100, paced(100, [1, 3, 9]))
+  expect scheduler.ask() == on_rung(0, down_from(43, 0).reversed()) and scheduler.next() == :wait
+  expect (scheduler.reserved, scheduler.held_back(), scheduler.available()) == (44, 52, 56)
+
+  scheduler.score(down_from(43, 0))
+  expect scheduler.ask() == on_rung(1, down_from(43, 30)) and scheduler.held_back() == 24
+
+  scheduler.score(down_from(43, 30))
+  expect scheduler.ask() == on_rung(2, down_from(43, 40)) and scheduler.held_back() == 0
+
+  scheduler.score(down_from(43, 40))
+  expect scheduler.next() == :done(:out_of_budget) and scheduler.spent == 96
+  expect scheduler.leader() == Leader { candidate: 43, rung: 2, score: 43.0 }
+}
+
+// Reports each job before it asks for the next, and returns the candidate and the rung of each.
+fn Scheduler.run_singly(edit self) -> List<(Int, Int)> {
+  var given = List<(Int, Int)>()
+  while @next() is :run(job) {
+    expect @plan.paced or @held_back() == 0
+    given.push((job.candidate, job.rung))
+    @score([job.candidate])
+  }
+
+  given
+}
+
+test "one job at a time, everyone starts before anyone is promoted" {
+  var scheduler = search(100, paced(100, [1, 3, 9]))
+  expect scheduler.run_singly()
+    == on_rung(0, down_from(43, 0).reversed())
+      + on_rung(1, down_from(43, 30))
+      + on_rung(2, down_from(43, 40))
+  expect scheduler.next() == :done(:out_of_budget) and scheduler.spent == 96
+  expect scheduler.leader() == Leader { candidate: 43, rung: 2, score: 43.0 }
+}
+
+test "a plan isn't paced unless it asks, and then its early promotions use up the budget" {
+  var scheduler = search(100, Plan { budget: 100, rungs: [1, 3, 9], goal: :highest })
+  expect scheduler.run_singly().count(given => given.1 == 0) == 16
+  expect scheduler.spent == 100 and scheduler.leader()?.candidate == 13
+}
+
+test "a newcomer needs the effort for the place that it would open" {
+  var scheduler = search(4, paced(5, [1, 3]))
+  expect scheduler.ask() == on_rung(0, [0, 1, 2]) and scheduler.held_back() == 2
+
+  used = each(0, 1)
+  scheduler.report_crash(scheduler.job_of(0), used)
+  expect scheduler.held_back() == 0
+  expect scheduler.ask() == if used == 0 { on_rung(0, [3]) } else { [] }
+  expect scheduler.next() == :wait
+}
+
+test "a score that used less effort can pay for a newcomer" {
+  var scheduler = search(4, paced(5, [1, 3]))
+  scheduler.run_first_rung()
+  expect scheduler.ask() == [(2, 1)]
+
+  scheduler.report(scheduler.job_of(2), 2.0, used: 1)
+  expect scheduler.ask() == [(3, 0)]
+}
+
+// Six candidates have scored, which leaves effort for just their two places, and 5 has taken one.
+fn tight_search() -> Scheduler<Int> {
+  var scheduler = search(6, paced(10, [1, 3], retries: 1))
+  scheduler.run_first_rung()
+  expect scheduler.next() is :run(Job { candidate: 5, rung: 1, .. })
+  scheduler
+}
+
+test "a retry is passed over if it would take the effort that's held back for a place" {
+  var scheduler = tight_search()
+  scheduler.report_crash(scheduler.job_of(5))
+  expect scheduler.ask() == [(4, 1)]
+
+  scheduler.score([4])
+  expect scheduler.next() == :done(:out_of_budget) and scheduler.spent == 10
+  expect scheduler.status(5) == :paused
+}
+
+test "a retry that fits keeps its turn" {
+  var scheduler = tight_search()
+  scheduler.report_crash(scheduler.job_of(5), used: 0)
+  expect scheduler.ask() == [(5, 1), (4, 1)]
+
+  scheduler.score([5, 4])
+  expect scheduler.next() == :done(:out_of_candidates) and scheduler.spent == 10
+}
+
+test "a newcomer doesn't fit if the sum would be too large for an Int" {
+  plan = paced(Int.max_value(), [1, Int.max_value()])
+  var scheduler = search(3, plan)
+  expect scheduler.ask() == on_rung(0, [0, 1]) and scheduler.next() == :wait
+
+  scheduler.score([0, 1])
+  expect scheduler.next() == :done(:out_of_budget)
+  expect forecast(plan, 3).scores == [2, 0] and forecast(plan, 3).effort == 2
 }
