@@ -15,13 +15,13 @@ test "the demo lists every candidate, and names a leader that reached the last r
 test "workers that run at the same time finish the search, within its budget" {
   // Starting all 27 candidates would take 540 steps.
   budget = each(500, 100_000)
-  plan = Plan { budget, rungs: [20, 60, 180], goal: :lowest, retries: 1 }
+  plan = Plan { budget, rungs: [20, 60, 180], goal: :lowest, retries: 1, paced: each(false, true) }
   with Search = Tuning { scheduler: Scheduler(candidates()[..27], plan) } {
     simulate(() => tasks.each_index(8, _ => work()))
     expect Search.next() == :done(if budget == 500 { :out_of_budget } else { :out_of_candidates })
 
     scheduler = Search.scheduler
-    expect scheduler.reserved == 0 and scheduler.spent <= budget
+    expect scheduler.reserved == 0 and scheduler.held_back() == 0 and scheduler.spent <= budget
     expect scheduler.spent
       == scheduler.paths.sum(path => path.trials.sum(trial => trial.job.cost()))
     for path in scheduler.paths {

@@ -38,27 +38,78 @@ fn Model.qualified(self, rung: Size) -> List<Size> {
   top
 }
 
+fn Model.start_of(self, rung: Size) -> Int {
+  if rung > 0 and @plan.resumes { @plan.rungs[rung - 1] } else { 0 }
+}
+
+// How many candidates have been promoted to this rung.
+fn Model.promoted(self, rung: Size) -> Int {
+  Set.of(@log.filter(row => row.job.rung == rung).map(row => row.job.candidate)).size
+}
+
+// Whether a rung has this many places, when the one below has this many scores.
+fn Model.has_places(self, places: Int, scores: Int) -> Bool {
+  i128(places) * @plan.top.denominator <= i128(scores) * @plan.top.numerator
+}
+
+fn Model.has_free_place(self, rung: Size) -> Bool {
+  @has_places(@promoted(rung) + 1, @ranked(rung - 1).size)
+}
+
+// Acts out the rest of the search, one promotion at a time, and adds up what they cost.
+fn Model.held_back(self) -> i128 {
+  if not @plan.paced { return 0 }
+
+  hopeful = @log.filter(row => row.used is none or row.score is not none)
+  var scores =
+    List.filled_by(@plan.rungs.size, rung => Int(hopeful.count(row => row.job.rung == rung)))
+  var effort: i128 = 0
+  for rung in 1..@plan.rungs.size {
+    var taken = @promoted(rung)
+    while @has_places(taken + 1, scores[rung - 1]) {
+      taken += 1
+      scores[rung] += 1
+      effort += @plan.rungs[rung] - @start_of(rung)
+    }
+  }
+
+  effort
+}
+
+// Whether effort spent, reserved and held back would fit the budget with this job running.
+fn Model.fits(self, job: Job) -> Bool {
+  after = Model { ..self, log: @log + [Row { job }] }
+  after.held_back() + @spent() + @reserved() + (job.to - job.from) <= @plan.budget
+}
+
+fn is_promotion(job: Job) -> Bool { job.rung > 0 and job.retry == 0 }
+
+fn Model.allows(self, job: Job) -> Bool {
+  if @plan.paced and is_promotion(job) { @has_free_place(job.rung) } else { @fits(job) }
+}
+
 fn Model.next(edit self) -> Step {
+  upward = List.filled_by(@plan.rungs.size, rung => rung)
   var due = List<Job>()
-  for rung in reverse 0..@plan.rungs.size {
+  for rung in if @plan.paced { upward } else { upward.reversed() } {
     for candidate in @qualified(rung) {
       tries = @log.filter(row => row.job.candidate == candidate and row.job.rung == rung)
       if tries.size > @plan.retries { continue }
       if tries.any(row => row.used is none or row.score is not none) { continue }
 
-      from = if rung > 0 and @plan.resumes { @plan.rungs[rung - 1] } else { 0 }
+      from = @start_of(rung)
       due.push(Job { candidate, rung, from, to: @plan.rungs[rung], retry: tries.size })
     }
   }
 
-  left = @plan.budget - @spent() - @reserved()
-  if due.first_where(job => job.to - job.from <= left) is some(job) {
+  if due.first_where(job => @allows(job)) is some(job) {
     @log.push(Row { job })
     return :run(job)
   }
 
   if not @running().is_empty() { return :wait }
-  :done(if due.is_empty() { :out_of_candidates } else { :out_of_budget })
+  lacks_effort = due.any(job => not (@plan.paced and is_promotion(job)))
+  :done(if lacks_effort { :out_of_budget } else { :out_of_candidates })
 }
 
 fn Model.end(edit self, job: Job, used: Int, score: F64?) {
@@ -103,6 +154,13 @@ fn expect_same(scheduler: Scheduler<Int>, model: Model) {
   expect (scheduler.spent, scheduler.reserved) == (model.spent(), model.reserved())
   expect scheduler.spent + scheduler.reserved <= model.plan.budget
   expect scheduler.available() == model.plan.budget - model.spent() - model.reserved()
+  expect scheduler.held_back() == model.held_back() <= scheduler.available()
+  if model.plan.paced {
+    for rung in 1..model.plan.rungs.size {
+      expect model.has_places(model.promoted(rung), model.ranked(rung - 1).size)
+    }
+  }
+
   for row in model.log { expect scheduler.is_running(row.job) == (row.used is none) }
 
   expect scheduler.leader() == model.all_scores().first()
@@ -300,4 +358,61 @@ test "the huge searches reach the cases that they're meant for" {
   expect searches.any(model => model.log.any(row => row.job.rung == 3))
   expect searches.any(model => model.log.any(row => row.job.rung > 0 and row.job.retry > 0))
   expect searches.any(model => model.all_scores().first()?.score == F64.infinity())
+}
+
+// Plays a random plan with pacing, which has to end with every place filled.
+fn play_paced(seed: u64, is_huge: Bool) -> Model {
+  var rng = random.new(seed)
+  plan = if is_huge { huge_plan(edit rng) } else { random_plan(edit rng) }
+  model =
+    play(edit rng, Plan { ..plan, paced: true }, if is_huge { odd_scores() } else { plain_scores })
+  for rung in 1..plan.rungs.size { expect not model.has_free_place(rung) }
+  model
+}
+
+test "a paced search agrees with the model at every step, and fills every place" (seed: u64) {
+  _ = play_paced(seed, each(false, true))
+}
+
+// Whether a candidate in the top of the rung below was never promoted to this one.
+fn Model.has_left_out(self, rung: Size) -> Bool {
+  @qualified(rung).any(id => not @log.any(row => row.job.candidate == id and row.job.rung == rung))
+}
+
+test "the paced searches reach the cases that they're meant for" {
+  is_huge = each(false, true)
+
+  // Only about one huge search in a hundred spends its budget to the last unit.
+  searches = List.filled_by(800, seed => play_paced(u64(seed), is_huge))
+
+  expect searches.any(model => model.spent() == model.plan.budget > 0)
+  expect searches.any(model => model.log.any(row => row.job.rung == 3))
+  expect searches.any(model => model.log.any(row => row.job.rung > 0 and row.job.retry > 0))
+  expect searches.any(model => model.plan.rungs.size > 1 and model.has_left_out(1))
+}
+
+test "with no crashes and whole costs, a paced search ends as forecast" (seed: u64) {
+  var rng = random.new(seed)
+  plan = if each(false, true) { huge_plan(edit rng) } else { random_plan(edit rng) }
+  count = rng.below(60)
+  eagerness = 0.1 + 0.8 * rng.float()
+  var scheduler = Scheduler<Int>.new(List.filled(count, 0), Plan { ..plan, paced: true })
+  var running = List<Job>()
+  loop {
+    if running.is_empty() or rng.chance(eagerness) {
+      match scheduler.next() {
+        :run(job) => running.push(job)
+        :wait => {}
+        :done(_) => break
+      }
+    } else {
+      scheduler.report(running.swap_remove(rng.below(running.size)), pick(edit rng, plain_scores))
+    }
+  }
+
+  expected = halving.forecast(Plan { ..plan, paced: rng.chance(0.5) }, count)
+  expect scheduler.spent == expected.effort and expected.scores.size == plan.rungs.size
+  for rung, scores in expected.scores {
+    expect scheduler.paths.count(path => path.scores.size > rung) == scores
+  }
 }

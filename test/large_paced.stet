@@ -1,0 +1,27 @@
+// Runs a paced search of 10,000 candidates, or as many as the argument says, with 64 jobs out at a
+// time. The budget can't cover them all, and nothing crashes, so it must end as forecast.
+
+import halving { Job, Plan, Scheduler }
+import random
+
+fn main() {
+  count = Env.args().first()?.to_int() else 10_000
+  plan = Plan { budget: 3 * count, rungs: [1, 3, 9, 27, 81], goal: :highest, paced: true }
+  var rng = random.new(1)
+  var scheduler = Scheduler<F64>.new(List.filled_by(count, _ => rng.float()), plan)
+  var running = List<Job>()
+
+  loop {
+    while running.size < 64 and scheduler.next() is :run(job) { running.push(job) }
+    if running.is_empty() { break }
+
+    job = running.swap_remove(rng.below(running.size))
+    scheduler.report(job, scheduler.candidate(job.candidate))
+  }
+
+  expected = halving.forecast(plan, count)
+  scores = List.filled_by(5, rung => Int(scheduler.paths.count(path => path.scores.size > rung)))
+  if scores != expected.scores or scheduler.spent != expected.effort { panic("not as forecast") }
+  if scheduler.leader()?.rung != 4 { panic("nobody reached the last rung") }
+  Console.print("{count} candidates gave {scores} scores, for {scheduler.spent} of {plan.budget}")
+}
