@@ -494,6 +494,11 @@ pub fn Scheduler.status(self, id: Size) -> Status {
 // cost. The plan needn't ask for pacing.
 pub fn forecast(plan: Plan, candidates: Int) -> Forecast fails PlanError {
   require candidates >= 0
+  claim never panics
+  claim terminates
+  claim succeeds == plan.is_valid()
+  claim if fails PlanError(fault) { plan.has_fault(fault) }
+  claim if succeeds { pacing.is_forecast(result, plan, candidates) }
 
   plan.validate()
   pacing.largest_search(plan, candidates)

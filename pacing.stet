@@ -1,7 +1,9 @@
 // The arithmetic of a paced search. It only depends on how many candidates are on each rung, and
 // never on who they are or what they scored.
 
-import ./plan { Plan }
+part proofs/forecasts
+
+import ./plan as plans { Plan }
 
 // How a paced search ends: the number of scores on each rung, and the effort spent on them all.
 pub data Forecast { scores: List<Int>, effort: Int }
@@ -23,11 +25,18 @@ pub fn cost_to_fill(plan: Plan, entered: [Int], live: [Int], limit: Int) -> Int?
 // The search that starts as many of the candidates as the budget can see through to the end.
 pub fn largest_search(plan: Plan, candidates: Int) -> Forecast {
   proved require plan.is_valid() and candidates >= 0
+  claim is_forecast(result, plan, candidates)
+  claim terminates
 
   // Starting more never costs less, so each try rules out half of the numbers that are left.
   var best = Forecast { scores: List.filled(plan.rungs.size, 0), effort: 0 }
   var low = 0, high = candidates
+  proof nobody_costs_nothing(plan, plan.rungs.size)
   while low < high {
+    invariant 0 <= low <= high <= candidates and is_search_of(best, plan, low)
+    invariant high == candidates or effort_from(plan, high + 1, plan.rungs.size) > plan.budget
+    decreases high - low
+
     middle = high - (high - low) / 2
     if whole_search(plan, middle) is some(search) {
       best = search
@@ -43,9 +52,16 @@ pub fn largest_search(plan: Plan, candidates: Int) -> Forecast {
 // The search that starts this many and fills every place, or none if the budget can't cover it.
 fn whole_search(plan: Plan, starters: Int) -> Forecast? {
   proved require plan.is_valid() and starters >= 0
+  claim (result is not none) == (effort_from(plan, starters, plan.rungs.size) <= plan.budget)
+  claim if result is some(search) { is_search_of(search, plan, starters) }
 
   var scores = List<Int>(), effort = 0, count = starters
   for rung in 0..plan.rungs.size {
+    invariant count == scores_from(plan, starters, rung) and scores.size == rung
+    invariant effort == effort_from(plan, starters, rung) <= plan.budget
+    invariant every below in 0..rung { scores[below] == scores_from(plan, starters, below) }
+
+    proof more_rungs_cost_more(plan, starters, rung + 1, plan.rungs.size)
     effort = try add_jobs(effort, count, plan.cost(rung), plan.budget)
     scores.push(count)
     count = plan.top.share_of(count)
@@ -60,4 +76,36 @@ fn add_jobs(effort: Int, jobs: Int, cost: Int, limit: Int) -> Int? {
 
   total = i128(jobs) * cost + effort
   if total <= limit { Int(total) } else { none }
+}
+
+// The claims about pacing are written in terms of these definitions, which are never compiled.
+
+// How many scores a rung gets, if this many start, every place is filled and nothing crashes.
+pub spec fn scores_from(plan: Plan, starters: Int, rung: Int) -> Int {
+  claim if plan.is_valid() and starters >= 0 { result >= 0 }
+
+  if rung <= 0 { starters } else { plan.top.portion(scores_from(plan, starters, rung - 1)) }
+}
+
+// What those scores cost, on the first so many rungs.
+pub spec fn effort_from(plan: Plan, starters: Int, rungs: Int) -> Int {
+  if rungs <= 0 { return 0 }
+  rung = rungs - 1
+  effort_from(plan, starters, rung) + scores_from(plan, starters, rung) * plan.price(rung)
+}
+
+// Whether this is the search with that many starters, and the budget covers it.
+pub spec fn is_search_of(search: Forecast, plan: Plan, starters: Int) -> Bool {
+  search.effort == effort_from(plan, starters, plan.rungs.size) <= plan.budget
+    and search.scores.size == plan.rungs.size
+    and every rung, scores in search.scores { scores == scores_from(plan, starters, rung) }
+}
+
+// Whether the budget covers this search, and either everyone starts or one more wouldn't fit.
+pub spec fn is_forecast(search: Forecast, plan: Plan, candidates: Int) -> Bool {
+  starters = search.scores.first() else return false
+
+  0 <= starters <= candidates
+    and is_search_of(search, plan, starters)
+    and (starters == candidates or effort_from(plan, starters + 1, plan.rungs.size) > plan.budget)
 }

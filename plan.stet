@@ -14,6 +14,7 @@ pub fn Fraction.new(numerator: Int, denominator: Int) -> Fraction {
 // This fraction of a count, rounded down.
 internal fn Fraction.share_of(self, count: Int) -> Int {
   require 0 < @numerator <= @denominator, count >= 0
+  claim result == @portion(count)
 
   Int(i128(count) * @numerator / @denominator)
 }
@@ -109,6 +110,35 @@ internal fn Plan.head_start(self, rung: Size) -> Int {
 // What a job on this rung costs.
 internal fn Plan.cost(self, rung: Size) -> Int {
   require rung < @rungs.size, 0 <= @head_start(rung) <= @rungs[rung]
+  claim result == @price(rung)
 
   @rungs[rung] - @head_start(rung)
+}
+
+// The fraction of any count, rounded down.
+internal spec fn Fraction.portion(self, count: Int) -> Int {
+  opaque
+
+  claim if @is_valid() and count >= 0 { 0 <= result <= count }
+
+  if @is_valid() { count * @numerator / @denominator } else { 0 }
+}
+
+// The portion is the largest number that's no more than the fraction of the count.
+internal proof fn portion_rounds_down(top: Fraction, count: Int, number: Int) {
+  require top.is_valid(), count >= 0
+  claim (number <= top.portion(count)) == (number * top.denominator <= count * top.numerator)
+}
+
+internal proof fn portion_grows(top: Fraction, fewer: Int, more: Int) {
+  require top.is_valid(), 0 <= fewer <= more
+  claim top.portion(fewer) <= top.portion(more)
+}
+
+// The effort that the plan gives a job on this rung.
+internal spec fn Plan.price(self, rung: Int) -> Int {
+  claim if @is_valid() and 0 <= rung < @rungs.size { result > 0 }
+
+  to = @rungs.get(rung) else return 0
+  if @resumes and rung > 0 { to - @rungs[rung - 1] } else { to }
 }
