@@ -8,7 +8,7 @@ pub module
 
 must only panic explicitly
 
-part proofs/rankings, proofs/standings
+part proofs/counts, proofs/rankings, proofs/standings
 
 import ./pacing
 import ./path as paths
@@ -78,6 +78,17 @@ pub type Scheduler<Candidate: Owned> {
   claim @spent >= 0 and @reserved >= 0 and @spent + @reserved <= @plan.budget
   claim @spent == @paths.sum(path => path.spent)
   claim @reserved == @paths.sum(path => path.reserved())
+
+  // Nor is it exceeded once the effort that's held back is added.
+  claim if @plan.paced {
+    @spent + @reserved + pacing.owed(@plan, @entered, @live, @plan.rungs.size) <= @plan.budget
+  }
+
+  // The counts for each rung are those of the candidates' paths.
+  claim @entered.size == @live.size == @plan.rungs.size and are_counts_of(@entered, @live, @paths)
+
+  // With pacing, no more are promoted from a rung than the top fraction of its scores.
+  claim if @plan.paced { are_within_places(@plan, @paths) }
 
   // Each rung's ranking holds the scores that were reported on that rung, and no others.
   claim every rung, ranked in @rankings {
@@ -158,6 +169,7 @@ pub fn Scheduler.new(take candidates: List<Candidate>, take plan: Plan) -> Sched
   }
 
   plan.validate()
+  proof pacing.nothing_is_owed_at_first(plan, plan.rungs.size)
   Scheduler {
     paths: List.filled(candidates.size, Path.new()),
     rankings: List.filled(plan.rungs.size, Ranking(plan.goal)),
@@ -185,7 +197,13 @@ pub fn Scheduler.available(self) -> Int {
 // The cost of the promotions still to be handed out, if all jobs give a score from now on and
 // nobody else starts or is retried. It's 0 without pacing.
 pub fn Scheduler.held_back(self) -> Int {
+  claim never panics
+  claim result
+    == if @plan.paced { pacing.owed(@plan, @entered, @live, @plan.rungs.size) } else { 0 }
+  claim result >= 0 and @spent + @reserved + result <= @plan.budget
+
   if not @plan.paced { return 0 }
+  proof counts_are_sound(@plan, @entered, @live, @paths)
   pacing.cost_to_fill(@plan, @entered, @live, @available())
     else panic("the budget always covers the effort that's held back")
 }
@@ -230,6 +248,15 @@ pub fn Scheduler.next(edit self) -> Step {
     }
   }
 
+  // With pacing, a job is handed out whenever one is allowed: the first on the lowest such rung.
+  claim if result is :run(job) and @plan.paced {
+    (old self).is_first_allowed(job.candidate, job.rung)
+  }
+
+  claim every rung in 0..@plan.rungs.size {
+    if @plan.paced and (old self).has_allowed(rung) { result is :run(job) and job.rung <= rung }
+  }
+
   // A caller only waits if there's a job to wait for, and a search only ends when there isn't.
   claim if result is not :run(_) {
     (result is :wait) == any path in @paths { path.running is not none }
@@ -239,11 +266,18 @@ pub fn Scheduler.next(edit self) -> Step {
     (ending is :out_of_budget) == any rung in 0..@plan.rungs.size { (old self).has_due(rung) }
   }
 
+  claim if result is :done(ending) and @plan.paced {
+    (ending is :out_of_budget)
+      == any rung in 0..@plan.rungs.size { (old self).has_newcomer_or_retry(rung) }
+  }
+
+  spec before = self
   step = if @plan.paced { @choose_paced() } else { @choose() }
   if step is :run(job) {
     proof paths.next_rung_has_only_crashes(@paths[job.candidate], job.rung)
     @paths[job.candidate].start(job)
     proof other_rankings_stand(@rankings, old @paths, job.candidate, @paths[job.candidate])
+    proof job_joins_counts(@plan, @entered, @live, before.paths, job, @paths[job.candidate])
     @reserved += job.cost()
     @live[job.rung] += 1
     if job.retry == 0 { @entered[job.rung] += 1 }
@@ -255,8 +289,24 @@ pub fn Scheduler.next(edit self) -> Step {
 // Higher rungs come first, so the best candidates don't queue behind new ones. If the budget can't
 // cover a rung's job, a cheaper one on a lower rung may still fit.
 fn Scheduler.choose(self) -> Step {
+  claim if result is :run(job) {
+    @is_job_of(job) and @is_first_due(job.candidate, job.rung) and job.cost() <= @available()
+  }
+
+  claim every rung in 0..@plan.rungs.size {
+    if @has_due(rung) and @can_afford(rung) { result is :run(job) and job.rung >= rung }
+  }
+
+  claim if result is not :run(_) { (result is :wait) == (@reserved > 0) }
+  claim if result is :done(ending) {
+    (ending is :out_of_budget) == any rung in 0..@plan.rungs.size { @has_due(rung) }
+  }
+
   var ending = Ending.out_of_candidates
   for rung in reverse 0..@plan.rungs.size {
+    invariant every above in rung..@plan.rungs.size { not (@has_due(above) and @can_afford(above)) }
+    invariant (ending is :out_of_budget) == any above in rung..@plan.rungs.size { @has_due(above) }
+
     job = @first_due(rung, _ => true) else continue
     if job.cost() <= @available() { return :run(job) }
     ending = :out_of_budget
@@ -267,9 +317,31 @@ fn Scheduler.choose(self) -> Step {
 
 // Lower rungs come first, so that promotions are judged on as many scores as possible.
 fn Scheduler.choose_paced(self) -> Step {
+  proved require @plan.paced
+  claim if result is :run(job) {
+    @is_job_of(job) and @is_first_allowed(job.candidate, job.rung)
+  }
+
+  claim every rung in 0..@plan.rungs.size {
+    if @has_allowed(rung) { result is :run(job) and job.rung <= rung }
+  }
+
+  claim if result is not :run(_) { (result is :wait) == (@reserved > 0) }
+  claim if result is :done(ending) {
+    (ending is :out_of_budget) == any rung in 0..@plan.rungs.size { @has_newcomer_or_retry(rung) }
+  }
+
   var ending = Ending.out_of_candidates
   for rung in 0..@plan.rungs.size {
+    invariant every below in 0..rung { not @has_allowed(below) }
+    invariant (ending is :out_of_budget) == any below in 0..rung { @has_newcomer_or_retry(below) }
+
     has_place = rung > 0 and @entered[rung] < @rankings[rung - 1].top_size(@plan.top)
+    proof if rung > 0 {
+      plans.portion_rounds_down(@plan.top, count_scored(@paths, rung - 1), @entered[rung] + 1)
+    }
+
+    prove has_place == @has_free_place(rung)
     job = @first_due(rung, path => has_place or not path.needs_place()) else continue
 
     // A promotion is paid for by the effort that was held back for its place.
@@ -287,6 +359,13 @@ fn Scheduler.choose_paced(self) -> Step {
 
 // Whether the budget covers a newcomer's job or a retry, and all that would then be held back.
 fn Scheduler.has_room_for(self, job: Job) -> Bool {
+  proved require @plan.paced and @is_job_of(job) and @is_due(job.candidate, job.rung)
+  proved require not is_promotion(@paths[job.candidate])
+  claim result == @fits(job.rung)
+
+  proof counts_are_sound(@plan, @entered, @live, @paths)
+  proof if job.rung > 0 { crash_leaves_a_gap(@paths, job.candidate, job.rung) }
+  proof pacing.extra_job_is_sound(@plan, @entered, @live, job.rung)
   left = @available() - job.cost()
   var live = copy @live
   live[job.rung] += 1
@@ -298,6 +377,18 @@ fn Scheduler.has_room_for(self, job: Job) -> Bool {
 // crashed has to wait.
 fn Scheduler.first_due(self, rung: Size, passes: pure fn(Path) -> Bool) -> Job? {
   require rung < @rankings.size
+  claim if result is some(job) {
+    job.rung == rung
+      and @is_job_of(job)
+      and @is_due(job.candidate, rung)
+      and passes(@paths[job.candidate])
+  }
+
+  claim every id, path in @paths {
+    if @is_due(id, rung) and passes(path) {
+      result is some(job) and (job.candidate == id or @goes_before(job.candidate, id, rung))
+    }
+  }
 
   candidate = if rung == 0 {
     try @paths.find_where(path => path.is_ready_for(0, @plan.retries) and passes(path))
@@ -358,6 +449,7 @@ fn Scheduler.settle(edit self, trial: Trial) fails ReportError {
 
   spec before = self
   @paths[job.candidate].finish(trial)
+  proof job_leaves_counts(@plan, @entered, @live, before.paths, job, @paths[job.candidate])
   @reserved -= job.cost()
   @spent += trial.used
   if trial.outcome is :scored(score) {
@@ -575,9 +667,85 @@ spec fn Scheduler.has_due(self, rung: Int) -> Bool {
 // Whether the candidate is due on this rung, and nobody else who's due there has a better right.
 spec fn Scheduler.is_first_due(self, id: Int, rung: Int) -> Bool {
   @is_due(id, rung) and every other in 0..@paths.size {
-    if other != id and @is_due(other, rung) {
-      if rung == 0 { id < other } else { @outranks(id, other, rung - 1) }
-    }
+    if other != id and @is_due(other, rung) { @goes_before(id, other, rung) }
+  }
+}
+
+// Whether one candidate has a better right than another to a job on this rung.
+spec fn Scheduler.goes_before(self, id: Int, other: Int, rung: Int) -> Bool {
+  if rung == 0 { id < other } else { @outranks(id, other, rung - 1) }
+}
+
+// Whether the job has the efforts that the plan gives its rung, and counts its candidate's crashes.
+spec fn Scheduler.is_job_of(self, job: Job) -> Bool {
+  path = @paths.get(job.candidate) else return false
+
+  @plan.rungs.get(job.rung) == job.to
+    and job.to - job.from == @plan.price(job.rung)
+    and job.retry == path.crashes
+}
+
+// Whether pacing allows the candidate a job on this rung.
+spec fn Scheduler.is_allowed(self, id: Int, rung: Int) -> Bool {
+  @is_due(id, rung) and if is_promotion(@paths[id]) { @has_free_place(rung) } else { @fits(rung) }
+}
+
+spec fn Scheduler.has_allowed(self, rung: Int) -> Bool {
+  any id in 0..@paths.size { @is_allowed(id, rung) }
+}
+
+// Whether the candidate is allowed this rung, and nobody else who's allowed it has a better right.
+spec fn Scheduler.is_first_allowed(self, id: Int, rung: Int) -> Bool {
+  @is_allowed(id, rung) and every other in 0..@paths.size {
+    if other != id and @is_allowed(other, rung) { @goes_before(id, other, rung) }
+  }
+}
+
+spec fn Scheduler.has_newcomer_or_retry(self, rung: Int) -> Bool {
+  any id, path in @paths { @is_due(id, rung) and not is_promotion(path) }
+}
+
+// Whether one more could be promoted to this rung, within the top fraction of the scores below.
+spec fn Scheduler.has_free_place(self, rung: Int) -> Bool {
+  rung > 0
+    and (count_entered(@paths, rung) + 1) * @plan.top.denominator
+      <= count_scored(@paths, rung - 1) * @plan.top.numerator
+}
+
+// Whether effort spent, reserved and held back would fit the budget, with a newcomer or a retry
+// running on this rung.
+spec fn Scheduler.fits(self, rung: Int) -> Bool {
+  count = @live.get(rung) else return false
+  held = pacing.owed(@plan, @entered, @live.with_item_at(rung, count + 1), @plan.rungs.size)
+
+  @spent + @reserved + @plan.price(rung) + held <= @plan.budget
+}
+
+// Whether the candidate's next job would be its first on a rung above 0.
+spec fn is_promotion(path: Path) -> Bool { path.scores.size > 0 and path.crashes == 0 }
+
+// Whether the candidate has a score on this rung, or is running there.
+spec fn is_live(path: Path, rung: Int) -> Bool {
+  path.scores.size > rung or (path.scores.size == rung and path.running is not none)
+}
+
+// Whether the candidate has ever been given a job on this rung.
+spec fn has_entered(path: Path, rung: Int) -> Bool {
+  is_live(path, rung) or (path.scores.size == rung and path.crashes > 0)
+}
+
+spec fn count_live(all: [Path], rung: Int) -> Int { all.count(path => is_live(path, rung)) }
+
+spec fn count_entered(all: [Path], rung: Int) -> Int { all.count(path => has_entered(path, rung)) }
+
+spec fn are_counts_of(entered: [Int], live: [Int], all: [Path]) -> Bool {
+  (every rung, count in entered { count == count_entered(all, rung) })
+    and every rung, count in live { count == count_live(all, rung) }
+}
+
+spec fn are_within_places(plan: Plan, all: [Path]) -> Bool {
+  every rung in 1..plan.rungs.size {
+    count_entered(all, rung) <= plan.top.portion(count_scored(all, rung - 1))
   }
 }
 

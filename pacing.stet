@@ -1,7 +1,7 @@
 // The arithmetic of a paced search. It only depends on how many candidates are on each rung, and
 // never on who they are or what they scored.
 
-part proofs/forecasts
+part proofs/forecasts, proofs/places
 
 import ./plan as plans { Plan }
 
@@ -12,8 +12,17 @@ pub data Forecast { scores: List<Int>, effort: Int }
 // each rung, `entered` is how many places are taken, and `live` is how many scores it has or
 // awaits.
 pub fn cost_to_fill(plan: Plan, entered: [Int], live: [Int], limit: Int) -> Int? {
+  proved require is_sound(plan, entered, live) and limit >= 0
+  claim (result is not none) == (owed(plan, entered, live, plan.rungs.size) <= limit)
+  claim if result is some(cost) { cost == owed(plan, entered, live, plan.rungs.size) >= 0 }
+
   var effort = 0, scores = live[0]
   for rung in 1..plan.rungs.size {
+    invariant scores == expected_on(plan, entered, live, rung - 1) >= 0
+    invariant effort == owed(plan, entered, live, rung) and 0 <= effort <= limit
+
+    proof no_rung_is_overfilled(plan, entered, live, rung)
+    proof more_rungs_owe_more(plan, entered, live, rung + 1, plan.rungs.size)
     unfilled = plan.top.share_of(scores) - entered[rung]
     effort = try add_jobs(effort, unfilled, plan.cost(rung), limit)
     scores = live[rung] + unfilled
@@ -79,6 +88,32 @@ fn add_jobs(effort: Int, jobs: Int, cost: Int, limit: Int) -> Int? {
 }
 
 // The claims about pacing are written in terms of these definitions, which are never compiled.
+
+// Whether a paced search could have these counts. No rung has more entrants than places, counting
+// those that running jobs would open.
+pub spec fn is_sound(plan: Plan, entered: [Int], live: [Int]) -> Bool {
+  plan.is_valid()
+    and entered.size == live.size == plan.rungs.size
+    and (every count in live { count >= 0 })
+    and every rung in 1..plan.rungs.size {
+      live[rung] <= entered[rung] <= plan.top.portion(live[rung - 1])
+    }
+}
+
+// How many scores a rung will have, if every running job gives one and every place is filled.
+pub spec fn expected_on(plan: Plan, entered: [Int], live: [Int], rung: Int) -> Int {
+  so_far = live.get(rung) else 0
+  if rung <= 0 { return so_far }
+  so_far + plan.top.portion(expected_on(plan, entered, live, rung - 1)) - (entered.get(rung) else 0)
+}
+
+// The cost of the jobs that it takes to get there, on the first so many rungs.
+pub spec fn owed(plan: Plan, entered: [Int], live: [Int], rungs: Int) -> Int {
+  if rungs <= 1 { return 0 }
+  rung = rungs - 1
+  unfilled = expected_on(plan, entered, live, rung) - (live.get(rung) else 0)
+  owed(plan, entered, live, rung) + unfilled * plan.price(rung)
+}
 
 // How many scores a rung gets, if this many start, every place is filled and nothing crashes.
 pub spec fn scores_from(plan: Plan, starters: Int, rung: Int) -> Int {
