@@ -8,7 +8,7 @@ pub module
 
 must only panic explicitly
 
-part proofs/counts, proofs/rankings, proofs/standings
+part proofs/counts, proofs/endings, proofs/rankings, proofs/standings
 
 import ./pacing
 import ./path as paths
@@ -257,6 +257,18 @@ pub fn Scheduler.next(edit self) -> Step {
     if @plan.paced and (old self).has_allowed(rung) { result is :run(job) and job.rung <= rung }
   }
 
+  // A free place can always be filled, so a paced search never ends with one.
+  claim if result is not :run(_) and @plan.paced {
+    every rung in 1..@plan.rungs.size { not @has_free_place(rung) }
+  }
+
+  // A promotion is paid for by the effort that was held back, and none is left over at the end.
+  claim if result is :run(job) and @plan.paced and job.rung > 0 and job.retry == 0 {
+    @held_back() == (old self).held_back() - (job.to - job.from)
+  }
+
+  claim if result is :done(_) { @held_back() == 0 }
+
   // A caller only waits if there's a job to wait for, and a search only ends when there isn't.
   claim if result is not :run(_) {
     (result is :wait) == any path in @paths { path.running is not none }
@@ -273,6 +285,7 @@ pub fn Scheduler.next(edit self) -> Step {
 
   spec before = self
   step = if @plan.paced { @choose_paced() } else { @choose() }
+  proof if @plan.paced and step is not :run(_) { places_are_filled(self) }
   if step is :run(job) {
     proof paths.next_rung_has_only_crashes(@paths[job.candidate], job.rung)
     @paths[job.candidate].start(job)
@@ -418,6 +431,7 @@ pub fn Scheduler.report(edit self, job: Job, score: F64, used: Int? = none) fail
   claim succeeds == ((old self).accepts(job, used) and not score.is_nan())
   claim if fails { identical(self, old self) }
   claim if succeeds { @has_ended(old self, job, :scored(score), used) }
+  claim @held_back() == (old self).held_back()
 
   // The error names something that really is wrong, and a NaN comes before any other fault.
   claim (fails :not_a_number) == score.is_nan()
@@ -435,6 +449,7 @@ pub fn Scheduler.report_crash(edit self, job: Job, used: Int? = none) fails Repo
   claim succeeds == (old self).accepts(job, used)
   claim if fails { identical(self, old self) }
   claim if succeeds { @has_ended(old self, job, :crashed, used) }
+  claim @held_back() <= (old self).held_back()
   claim if fails {
     if @is_running(job) { fails :bad_effort } else { fails :not_running }
   }

@@ -97,3 +97,12 @@ pub proof fn fewer_live_owe_less(
     )
   }
 }
+
+pub proof fn full_rungs_owe_nothing(plan: Plan, entered: [Int], live: [Int], rungs: Int) {
+  require entered.size == live.size, 1 <= rungs <= live.size
+  require every rung in 1..live.size { entered[rung] == plan.top.portion(live[rung - 1]) }
+  claim owed(plan, entered, live, rungs) == 0
+  claim expected_on(plan, entered, live, rungs - 1) == live[rungs - 1]
+
+  if rungs > 1 { full_rungs_owe_nothing(plan, entered, live, rungs - 1) }
+}

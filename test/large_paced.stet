@@ -20,7 +20,8 @@ fn main() {
   }
 
   expected = halving.forecast(plan, count)
-  scores = List.filled_by(5, rung => Int(scheduler.paths.count(path => path.scores.size > rung)))
+  standings = scheduler.standings()
+  scores = List.filled_by(5, rung => Int(standings.count(row => row.path.scores.size > rung)))
   if scores != expected.scores or scheduler.spent != expected.effort { panic("not as forecast") }
   if scheduler.leader()?.rung != 4 { panic("nobody reached the last rung") }
   Console.print("{count} candidates gave {scores} scores, for {scheduler.spent} of {plan.budget}")

@@ -1,0 +1,70 @@
+// Lemmas about a paced search that allows no job.
+
+part of halving
+
+// If all of a ranking's first so many have entered a rung, then at least that many have.
+proof fn top_entrants_are_counted(ranked: Ranking, all: [Path], rung: Int, size: Int) {
+  require 0 <= size <= ranked.entries.size
+  require every entry in ranked.entries[..size] {
+    entry.candidate < all.size and has_entered(all[entry.candidate], rung)
+  }
+
+  claim size <= count_entered(all, rung)
+
+  ids = range_list(0, all.size).filter(id => has_entered(all[id], rung))
+  prove ids.size == count_entered(all, rung)
+  top = ranked.entries[..size]
+  prove top.all_distinct(entry => Int(entry.candidate))
+  prove every entry in top { ids.has(entry.candidate) } by {
+    prove range_list(0, all.size)[entry.candidate] == entry.candidate
+  }
+
+  pigeonhole(top, entry => Int(entry.candidate), ids)
+}
+
+// The top is as large as the number of places, so if one is free, someone there has yet to enter.
+proof fn free_place_has_a_taker<Candidate: Owned>(scheduler: Scheduler<Candidate>, rung: Int) {
+  require 1 <= rung < scheduler.plan.rungs.size, scheduler.has_free_place(rung)
+  claim scheduler.has_allowed(rung)
+
+  all = scheduler.paths
+  below = scheduler.rankings[rung - 1]
+  size = scheduler.plan.top.portion(below.entries.size)
+  plans.portion_rounds_down(scheduler.plan.top, below.entries.size, count_entered(all, rung) + 1)
+  if below.entries[..size].find_where(entry => not has_entered(all[entry.candidate], rung))
+      is some(at) {
+    positions_are_ranks(below, all, rung - 1)
+    plans.portion_rounds_down(scheduler.plan.top, below.entries.size, at + 1)
+    prove scheduler.is_allowed(below.entries[at].candidate, rung)
+  } else {
+    top_entrants_are_counted(below, all, rung, size)
+  }
+}
+
+proof fn places_are_filled<Candidate: Owned>(scheduler: Scheduler<Candidate>) {
+  spec plan = scheduler.plan
+
+  require plan.paced, every rung in 0..plan.rungs.size { not scheduler.has_allowed(rung) }
+
+  claim every rung in 1..plan.rungs.size { not scheduler.has_free_place(rung) }
+  claim if scheduler.reserved == 0 {
+    pacing.owed(plan, scheduler.entered, scheduler.live, plan.rungs.size) == 0
+  }
+
+  prove every rung in 1..plan.rungs.size { not scheduler.has_free_place(rung) } by {
+    if scheduler.has_free_place(rung) { free_place_has_a_taker(scheduler, rung) }
+  }
+
+  if scheduler.reserved == 0 {
+    prove every path in scheduler.paths { path.running is none }
+    prove every rung in 1..plan.rungs.size {
+      scheduler.entered[rung] == plan.top.portion(scheduler.live[rung - 1])
+    } by {
+      prove scheduler.live[rung - 1] == count_scored(scheduler.paths, rung - 1)
+      prove not scheduler.has_free_place(rung)
+      plans.portion_rounds_down(plan.top, scheduler.live[rung - 1], scheduler.entered[rung] + 1)
+    }
+
+    pacing.full_rungs_owe_nothing(plan, scheduler.entered, scheduler.live, plan.rungs.size)
+  }
+}
