@@ -90,6 +90,11 @@ pub type Scheduler<Candidate: Owned> {
   // With pacing, no more are promoted from a rung than the top fraction of its scores.
   claim if @plan.paced { are_within_places(@plan, @paths) }
 
+  // With no crashes and whole costs, those counts account for all the effort.
+  claim if is_smooth(@paths) {
+    @spent + @reserved == pacing.effort_of(@plan, @live, @plan.rungs.size)
+  }
+
   // Each rung's ranking holds the scores that were reported on that rung, and no others.
   claim every rung, ranked in @rankings {
     ranked.goal == @plan.goal and is_ranking_of(ranked, @paths, rung)
@@ -283,14 +288,24 @@ pub fn Scheduler.next(edit self) -> Step {
       == any rung in 0..@plan.rungs.size { (old self).has_newcomer_or_retry(rung) }
   }
 
+  // With no crashes and whole costs, a paced search ends as forecast.
+  claim if result is :done(_) and @plan.paced and is_smooth(@paths) {
+    @is_as_forecast(forecast(@plan, @paths.size))
+  }
+
   spec before = self
   step = if @plan.paced { @choose_paced() } else { @choose() }
   proof if @plan.paced and step is not :run(_) { places_are_filled(self) }
+  proof if @plan.paced and step is :done(_) and is_smooth(@paths) {
+    smooth_ending_is_forecast(self)
+  }
+
   if step is :run(job) {
     proof paths.next_rung_has_only_crashes(@paths[job.candidate], job.rung)
     @paths[job.candidate].start(job)
     proof other_rankings_stand(@rankings, old @paths, job.candidate, @paths[job.candidate])
     proof job_joins_counts(@plan, @entered, @live, before.paths, job, @paths[job.candidate])
+    proof pacing.extra_job_adds_its_price(@plan, @live, job.rung, @plan.rungs.size)
     @reserved += job.cost()
     @live[job.rung] += 1
     if job.retry == 0 { @entered[job.rung] += 1 }
@@ -464,6 +479,12 @@ fn Scheduler.settle(edit self, trial: Trial) fails ReportError {
 
   spec before = self
   @paths[job.candidate].finish(trial)
+  prove if is_smooth(@paths) {
+    is_smooth(before.paths) and trial.outcome is :scored(_) and trial.used == job.cost()
+  } by {
+    last_trial_was_smooth(before.paths, job.candidate, @paths[job.candidate], trial)
+  }
+
   proof job_leaves_counts(@plan, @entered, @live, before.paths, job, @paths[job.candidate])
   @reserved -= job.cost()
   @spent += trial.used
@@ -734,6 +755,22 @@ spec fn Scheduler.fits(self, rung: Int) -> Bool {
   held = pacing.owed(@plan, @entered, @live.with_item_at(rung, count + 1), @plan.rungs.size)
 
   @spent + @reserved + @plan.price(rung) + held <= @plan.budget
+}
+
+// Whether the search has had just the scores and the effort that the forecast gives.
+spec fn Scheduler.is_as_forecast(self, expected: Forecast) -> Bool {
+  expected.effort == @spent
+    and expected.scores.size == @plan.rungs.size
+    and every rung, scores in expected.scores { scores == count_scored(@paths, rung) }
+}
+
+// Whether nothing has crashed, and every job that has ended used its whole cost.
+spec fn is_smooth(all: [Path]) -> Bool {
+  every path in all {
+    every trial in path.trials {
+      trial.outcome is :scored(_) and trial.used == trial.job.to - trial.job.from
+    }
+  }
 }
 
 // Whether the candidate's next job would be its first on a rung above 0.

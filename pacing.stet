@@ -115,6 +115,13 @@ pub spec fn owed(plan: Plan, entered: [Int], live: [Int], rungs: Int) -> Int {
   owed(plan, entered, live, rung) + unfilled * plan.price(rung)
 }
 
+// The whole cost of these numbers of jobs, on the first so many rungs.
+pub spec fn effort_of(plan: Plan, jobs: [Int], rungs: Int) -> Int {
+  if rungs <= 0 { return 0 }
+  rung = rungs - 1
+  effort_of(plan, jobs, rung) + (jobs.get(rung) else 0) * plan.price(rung)
+}
+
 // How many scores a rung gets, if this many start, every place is filled and nothing crashes.
 pub spec fn scores_from(plan: Plan, starters: Int, rung: Int) -> Int {
   claim if plan.is_valid() and starters >= 0 { result >= 0 }

@@ -128,3 +128,14 @@ proof fn job_leaves_counts(
     pacing.fewer_live_owe_less(plan, entered, now_live, live, plan.rungs.size)
   }
 }
+
+proof fn last_trial_was_smooth(all: [Path], id: Int, path: Path, trial: Trial) {
+  require 0 <= id < all.size, identical(path.trials, all[id].trials + [trial])
+  require is_smooth(all.with_item_at(id, path))
+  claim is_smooth(all)
+    and trial.outcome is :scored(_)
+    and trial.used == trial.job.to - trial.job.from
+
+  prove identical(all.with_item_at(id, path)[id], path)
+  prove identical(path.trials[all[id].trials.size], trial)
+}

@@ -49,6 +49,9 @@ proof fn places_are_filled<Candidate: Owned>(scheduler: Scheduler<Candidate>) {
   claim every rung in 1..plan.rungs.size { not scheduler.has_free_place(rung) }
   claim if scheduler.reserved == 0 {
     pacing.owed(plan, scheduler.entered, scheduler.live, plan.rungs.size) == 0
+      and every rung in 1..plan.rungs.size {
+        scheduler.entered[rung] == plan.top.portion(scheduler.live[rung - 1])
+      }
   }
 
   prove every rung in 1..plan.rungs.size { not scheduler.has_free_place(rung) } by {
@@ -66,5 +69,67 @@ proof fn places_are_filled<Candidate: Owned>(scheduler: Scheduler<Candidate>) {
     }
 
     pacing.full_rungs_owe_nothing(plan, scheduler.entered, scheduler.live, plan.rungs.size)
+  }
+}
+
+// With no crashes and nothing running, everyone who has entered a rung has a score there.
+proof fn entrants_have_scored(all: [Path], rung: Int) {
+  require is_smooth(all), every path in all { path.running is none }
+  claim count_scored(all, rung) == count_live(all, rung) == count_entered(all, rung)
+  claim every path in all { path.crashes == 0 }
+
+  prove every path in all { path.crashes == 0 } by {
+    paths.next_rung_has_only_crashes(path, path.scores.size)
+  }
+}
+
+// The search started as many as would fit, and only one number of starters does that.
+proof fn smooth_ending_is_forecast<Candidate: Owned>(scheduler: Scheduler<Candidate>) {
+  spec plan = scheduler.plan
+  spec all = scheduler.paths
+  spec rungs = plan.rungs.size
+
+  require plan.paced, scheduler.reserved == 0, is_smooth(all)
+  require every rung in 0..rungs { not scheduler.has_allowed(rung) }
+
+  claim every expected: Forecast {
+    if pacing.is_forecast(expected, plan, all.size) { scheduler.is_as_forecast(expected) }
+  }
+
+  entered = scheduler.entered
+  live = scheduler.live
+  starters = live[0]
+  places_are_filled(scheduler)
+  prove every path in all { path.running is none }
+  prove every rung in 0..rungs { count_scored(all, rung) == live[rung] == entered[rung] } by {
+    entrants_have_scored(all, rung)
+  }
+
+  prove every rung in 0..rungs { live[rung] == pacing.scores_from(plan, starters, rung) } by {
+    pacing.full_rungs_owe_nothing(plan, entered, live, rung + 1)
+    pacing.owed_completes_the_search(plan, entered, live, rung + 1)
+  }
+
+  pacing.owed_completes_the_search(plan, entered, live, rungs)
+  prove scheduler.spent == pacing.effort_from(plan, starters, rungs)
+  if all.find_where(path => path.scores.is_empty()) is some(id) {
+    entrants_have_scored(all, 0)
+    prove not scheduler.is_allowed(id, 0) and scheduler.is_due(id, 0)
+    pacing.extra_job_adds_its_price(plan, live, 0, rungs)
+    pacing.owed_completes_the_search(plan, entered, live.with_item_at(0, starters + 1), rungs)
+  }
+
+  prove starters == all.size or pacing.effort_from(plan, starters + 1, rungs) > plan.budget
+  prove every expected: Forecast {
+    if pacing.is_forecast(expected, plan, all.size) { expected.scores[0] == starters }
+  } by {
+    other = expected.scores[0]
+    if other < starters {
+      pacing.more_starters_cost_more(plan, other + 1, starters, rungs)
+    }
+
+    if other > starters {
+      pacing.more_starters_cost_more(plan, starters + 1, other, rungs)
+    }
   }
 }

@@ -18,3 +18,39 @@ proof fn more_rungs_cost_more(plan: Plan, starters: Int, fewer: Int, more: Int) 
     more_rungs_cost_more(plan, starters, min(fewer, more - 1), more - 1)
   }
 }
+
+pub proof fn more_starters_cost_more(plan: Plan, fewer: Int, more: Int, rungs: Int) {
+  require plan.is_valid(), 0 <= fewer <= more, 0 <= rungs <= plan.rungs.size
+  claim scores_from(plan, fewer, rungs) <= scores_from(plan, more, rungs)
+  claim effort_from(plan, fewer, rungs) <= effort_from(plan, more, rungs)
+
+  if rungs > 0 {
+    rung = rungs - 1
+    more_starters_cost_more(plan, fewer, more, rung)
+    plans.portion_grows(plan.top, scores_from(plan, fewer, rung), scores_from(plan, more, rung))
+    scaling_keeps_order(
+      scores_from(plan, fewer, rung),
+      scores_from(plan, more, rung),
+      plan.price(rung),
+    )
+  }
+}
+
+pub proof fn extra_job_adds_its_price(plan: Plan, jobs: [Int], rung: Int, rungs: Int) {
+  require 0 <= rung < jobs.size, rungs >= 0
+  claim effort_of(plan, jobs.with_item_at(rung, jobs[rung] + 1), rungs)
+    == effort_of(plan, jobs, rungs) + if rung < rungs { plan.price(rung) } else { 0 }
+
+  if rungs > 0 { extra_job_adds_its_price(plan, jobs, rung, rungs - 1) }
+}
+
+// If no place is lost to a crash, the jobs so far and those that are owed make up a whole search.
+pub proof fn owed_completes_the_search(plan: Plan, entered: [Int], live: [Int], rungs: Int) {
+  require entered.size == live.size, 1 <= rungs <= live.size
+  require every rung in 1..live.size { entered[rung] == live[rung] }
+  claim expected_on(plan, entered, live, rungs - 1) == scores_from(plan, live[0], rungs - 1)
+  claim effort_of(plan, live, rungs) + owed(plan, entered, live, rungs)
+    == effort_from(plan, live[0], rungs)
+
+  if rungs > 1 { owed_completes_the_search(plan, entered, live, rungs - 1) }
+}

@@ -27,6 +27,7 @@ pub proof fn nothing_is_owed_at_first(plan: Plan, rungs: Int) {
 
   spec zeros = List.filled(plan.rungs.size, 0)
   claim owed(plan, zeros, zeros, rungs) == 0 and expected_on(plan, zeros, zeros, rungs - 1) == 0
+  claim effort_of(plan, zeros, rungs) == 0
 
   if rungs > 1 { nothing_is_owed_at_first(plan, rungs - 1) }
 }
