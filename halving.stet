@@ -332,9 +332,6 @@ fn Scheduler.choose(self) -> Step {
 
   var ending = Ending.out_of_candidates
   for rung in reverse 0..@plan.rungs.size {
-    invariant every above in rung..@plan.rungs.size { not (@has_due(above) and @can_afford(above)) }
-    invariant (ending is :out_of_budget) == any above in rung..@plan.rungs.size { @has_due(above) }
-
     job = @first_due(rung, _ => true) else continue
     if job.cost() <= @available() { return :run(job) }
     ending = :out_of_budget
@@ -362,13 +359,8 @@ fn Scheduler.choose_paced(self) -> Step {
   var ending = Ending.out_of_candidates
   for rung in 0..@plan.rungs.size {
     invariant every below in 0..rung { not @has_allowed(below) }
-    invariant (ending is :out_of_budget) == any below in 0..rung { @has_newcomer_or_retry(below) }
 
     has_place = rung > 0 and @entered[rung] < @rankings[rung - 1].top_size(@plan.top)
-    proof if rung > 0 {
-      plans.portion_rounds_down(@plan.top, count_scored(@paths, rung - 1), @entered[rung] + 1)
-    }
-
     prove has_place == @has_free_place(rung)
     job = @first_due(rung, path => has_place or not path.needs_place()) else continue
 
@@ -392,7 +384,6 @@ fn Scheduler.has_room_for(self, job: Job) -> Bool {
   claim result == @fits(job.rung)
 
   proof counts_are_sound(@plan, @entered, @live, @paths)
-  proof if job.rung > 0 { crash_leaves_a_gap(@paths, job.candidate, job.rung) }
   proof pacing.extra_job_is_sound(@plan, @entered, @live, job.rung)
   left = @available() - job.cost()
   var live = copy @live

@@ -68,7 +68,6 @@ fn whole_search(plan: Plan, starters: Int) -> Forecast? {
   for rung in 0..plan.rungs.size {
     invariant count == scores_from(plan, starters, rung) and scores.size == rung
     invariant effort == effort_from(plan, starters, rung) <= plan.budget
-    invariant every below in 0..rung { scores[below] == scores_from(plan, starters, below) }
 
     proof more_rungs_cost_more(plan, starters, rung + 1, plan.rungs.size)
     effort = try add_jobs(effort, count, plan.cost(rung), plan.budget)

@@ -18,17 +18,8 @@ proof fn counts_are_sound(plan: Plan, entered: [Int], live: [Int], all: [Path]) 
   prove every rung in 1..plan.rungs.size {
     live[rung] <= entered[rung] <= plan.top.portion(live[rung - 1])
   } by {
-    counts_are_nested(all, rung)
-    counts_are_nested(all, rung - 1)
     plans.portion_grows(plan.top, count_scored(all, rung - 1), live[rung - 1])
   }
-}
-
-proof fn crash_leaves_a_gap(all: [Path], id: Int, rung: Int) {
-  require 0 <= id < all.size, has_entered(all[id], rung), not is_live(all[id], rung)
-  claim count_live(all, rung) < count_entered(all, rung)
-
-  counts_are_nested(all.without(id), rung)
 }
 
 // How starting a job changes the counts, and the effort that's held back.
@@ -73,11 +64,7 @@ proof fn job_joins_counts(
     }
 
   counts_are_nested(all, job.rung)
-  prove are_counts_of(now_entered, now_live, after)
-  prove every rung in 0..plan.rungs.size { count_scored(after, rung) == count_scored(all, rung) }
-  if job.rung == 0 {
-    pacing.first_rung_is_free(plan, entered, now_live, entered[0] + 1, plan.rungs.size)
-  } else {
+  if job.rung > 0 {
     pacing.promotion_is_prepaid(plan, entered, live, job.rung, plan.rungs.size)
     plans.portion_rounds_down(plan.top, count_scored(all, job.rung - 1), entered[job.rung] + 1)
   }
@@ -88,7 +75,7 @@ proof fn job_joins_counts(
   }
 }
 
-// How ending a job changes them, whether it gave a score or crashed.
+// How ending a job changes the same, whether it gave a score or crashed.
 proof fn job_leaves_counts(
   plan: Plan,
   entered: [Int],
@@ -115,12 +102,10 @@ proof fn job_leaves_counts(
         <= pacing.owed(plan, entered, live, plan.rungs.size)
   }
 
-  prove are_counts_of(entered, now_live, after)
   if plan.paced {
     prove every rung in 1..plan.rungs.size {
       count_entered(after, rung) <= plan.top.portion(count_scored(after, rung - 1))
     } by {
-      prove count_entered(after, rung) == entered[rung] == count_entered(all, rung)
       plans.portion_grows(plan.top, count_scored(all, rung - 1), count_scored(after, rung - 1))
     }
 
@@ -129,13 +114,11 @@ proof fn job_leaves_counts(
   }
 }
 
+// If a search is smooth after a report, then so was that report, and so was the search before it.
 proof fn last_trial_was_smooth(all: [Path], id: Int, path: Path, trial: Trial) {
   require 0 <= id < all.size, identical(path.trials, all[id].trials + [trial])
   require is_smooth(all.with_item_at(id, path))
   claim is_smooth(all)
     and trial.outcome is :scored(_)
     and trial.used == trial.job.to - trial.job.from
-
-  prove identical(all.with_item_at(id, path)[id], path)
-  prove identical(path.trials[all[id].trials.size], trial)
 }

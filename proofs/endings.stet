@@ -12,9 +12,7 @@ proof fn top_entrants_are_counted(ranked: Ranking, all: [Path], rung: Int, size:
   claim size <= count_entered(all, rung)
 
   ids = range_list(0, all.size).filter(id => has_entered(all[id], rung))
-  prove ids.size == count_entered(all, rung)
   top = ranked.entries[..size]
-  prove top.all_distinct(entry => Int(entry.candidate))
   prove every entry in top { ids.has(entry.candidate) } by {
     prove range_list(0, all.size)[entry.candidate] == entry.candidate
   }
@@ -30,11 +28,12 @@ proof fn free_place_has_a_taker<Candidate: Owned>(scheduler: Scheduler<Candidate
   all = scheduler.paths
   below = scheduler.rankings[rung - 1]
   size = scheduler.plan.top.portion(below.entries.size)
-  plans.portion_rounds_down(scheduler.plan.top, below.entries.size, count_entered(all, rung) + 1)
   if below.entries[..size].find_where(entry => not has_entered(all[entry.candidate], rung))
       is some(at) {
     positions_are_ranks(below, all, rung - 1)
     plans.portion_rounds_down(scheduler.plan.top, below.entries.size, at + 1)
+
+    // This candidate is the taker.
     prove scheduler.is_allowed(below.entries[at].candidate, rung)
   } else {
     top_entrants_are_counted(below, all, rung, size)
@@ -77,10 +76,6 @@ proof fn entrants_have_scored(all: [Path], rung: Int) {
   require is_smooth(all), every path in all { path.running is none }
   claim count_scored(all, rung) == count_live(all, rung) == count_entered(all, rung)
   claim every path in all { path.crashes == 0 }
-
-  prove every path in all { path.crashes == 0 } by {
-    paths.next_rung_has_only_crashes(path, path.scores.size)
-  }
 }
 
 // The search started as many as would fit, and only one number of starters does that.
@@ -100,21 +95,19 @@ proof fn smooth_ending_is_forecast<Candidate: Owned>(scheduler: Scheduler<Candid
   live = scheduler.live
   starters = live[0]
   places_are_filled(scheduler)
-  prove every path in all { path.running is none }
   prove every rung in 0..rungs { count_scored(all, rung) == live[rung] == entered[rung] } by {
     entrants_have_scored(all, rung)
   }
 
-  prove every rung in 0..rungs { live[rung] == pacing.scores_from(plan, starters, rung) } by {
-    pacing.full_rungs_owe_nothing(plan, entered, live, rung + 1)
-    pacing.owed_completes_the_search(plan, entered, live, rung + 1)
-  }
+  prove every rung in 0..rungs { live[rung] == pacing.scores_from(plan, starters, rung) }
 
   pacing.owed_completes_the_search(plan, entered, live, rungs)
   prove scheduler.spent == pacing.effort_from(plan, starters, rungs)
   if all.find_where(path => path.scores.is_empty()) is some(id) {
     entrants_have_scored(all, 0)
-    prove not scheduler.is_allowed(id, 0) and scheduler.is_due(id, 0)
+
+    // Someone is still waiting to start, so one more starter can't have fitted.
+    prove scheduler.is_due(id, 0) and not scheduler.fits(0)
     pacing.extra_job_adds_its_price(plan, live, 0, rungs)
     pacing.owed_completes_the_search(plan, entered, live.with_item_at(0, starters + 1), rungs)
   }

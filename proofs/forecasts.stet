@@ -27,12 +27,6 @@ pub proof fn more_starters_cost_more(plan: Plan, fewer: Int, more: Int, rungs: I
   if rungs > 0 {
     rung = rungs - 1
     more_starters_cost_more(plan, fewer, more, rung)
-    plans.portion_grows(plan.top, scores_from(plan, fewer, rung), scores_from(plan, more, rung))
-    scaling_keeps_order(
-      scores_from(plan, fewer, rung),
-      scores_from(plan, more, rung),
-      plan.price(rung),
-    )
   }
 }
 

@@ -6,10 +6,7 @@ proof fn no_rung_is_overfilled(plan: Plan, entered: [Int], live: [Int], rung: In
   require is_sound(plan, entered, live), 0 <= rung < plan.rungs.size
   claim expected_on(plan, entered, live, rung) >= live[rung]
 
-  if rung > 0 {
-    no_rung_is_overfilled(plan, entered, live, rung - 1)
-    plans.portion_grows(plan.top, live[rung - 1], expected_on(plan, entered, live, rung - 1))
-  }
+  if rung > 0 { no_rung_is_overfilled(plan, entered, live, rung - 1) }
 }
 
 pub proof fn more_rungs_owe_more(plan: Plan, entered: [Int], live: [Int], fewer: Int, more: Int) {
@@ -40,7 +37,6 @@ pub proof fn extra_job_is_sound(plan: Plan, entered: [Int], live: [Int], rung: I
   spec after = live.with_item_at(rung, live[rung] + 1)
   claim is_sound(plan, entered, after) and owed(plan, entered, after, plan.rungs.size) >= 0
 
-  plans.portion_grows(plan.top, live[rung], live[rung] + 1)
   more_rungs_owe_more(plan, entered, after, 0, plan.rungs.size)
 }
 
@@ -56,17 +52,6 @@ pub proof fn promotion_is_prepaid(plan: Plan, entered: [Int], live: [Int], rung:
     == owed(plan, entered, live, rungs) - if rung < rungs { plan.price(rung) } else { 0 }
 
   if rungs > 1 { promotion_is_prepaid(plan, entered, live, rung, rungs - 1) }
-}
-
-// Rung 0 has no places, so it doesn't matter how many have entered it.
-pub proof fn first_rung_is_free(plan: Plan, entered: [Int], live: [Int], count: Int, rungs: Int) {
-  require entered.size > 0, rungs >= 1
-
-  spec after = entered.with_item_at(0, count)
-  claim expected_on(plan, after, live, rungs - 1) == expected_on(plan, entered, live, rungs - 1)
-  claim owed(plan, after, live, rungs) == owed(plan, entered, live, rungs)
-
-  if rungs > 1 { first_rung_is_free(plan, entered, live, count, rungs - 1) }
 }
 
 // A crash opens no places, so it never adds to the effort held back.
@@ -90,11 +75,6 @@ pub proof fn fewer_live_owe_less(
       plan.top,
       expected_on(plan, entered, fewer, rung - 1),
       expected_on(plan, entered, more, rung - 1),
-    )
-    scaling_keeps_order(
-      expected_on(plan, entered, fewer, rung) - fewer[rung],
-      expected_on(plan, entered, more, rung) - more[rung],
-      plan.price(rung),
     )
   }
 }
