@@ -24,7 +24,8 @@ None.
 - Of two equal scores, the candidate that was supplied first ranks higher. Infinities are scores.
 - The top fraction rounds down, so a small field can end below the last rung with budget to spare.
 - Within a rung the best-ranked goes first, and on rung 0 the lowest id. A retry keeps its turn, so
-  on rung 0 it comes before anyone new, and one candidate with many retries can use the whole budget.
+  on rung 0 it comes before anyone new, and one candidate with many retries can use the whole
+  budget.
 - A promotion is never taken back, and no job is cut short to fit.
 - A crash doesn't count toward its rung's size. The candidate keeps its scores and its ranks on the
   rungs below, so its promotion isn't passed on, and it can be the leader even once it has failed.
@@ -32,8 +33,10 @@ None.
   paid for again. Above rung 0, it's only given while the candidate is in the top of the rung below.
 - A report of more effort than the job's cost is refused, and the job stays open.
 - The effort used is only a charge. After `used: 4` on a job from 0 to 10, the next starts from 10.
-- A job is known by its fields alone, so another scheduler's is accepted if it matches a running one.
-- The standings put higher rungs first, and then better scores. Those with no score come last, by id.
+- A job is known by its fields alone, so another scheduler's is accepted if it matches a running
+  one.
+- The standings put higher rungs first, and then better scores. Those with no score come last, by
+  id.
 - A report with several faults is refused for the first of these: a NaN, a job that isn't running,
   a bad effort.
 

@@ -44,14 +44,55 @@ fn main() {
 ```
 
 **Shuffle a grid first,** as this does. Candidates start in the order given, and are judged against
-the scores so far. If each is a little better than the last, each one gets promoted, and the budget
-runs out before the later ones have started.
+the scores so far. Without pacing, if each is a little better than the last, each one gets promoted,
+and the budget runs out before the later ones have started.
 
-**Ask for a job only when a worker is free.** No effort is held back for promotions, so taking every
-job on offer at once can spend the whole budget on rung 0.
+**Ask for a job only when a worker is free.** Without pacing, no effort is held back for promotions,
+so taking every job on offer at once can spend the whole budget on rung 0.
 
 [demo/main.stet](demo/main.stet) is a fuller program, in which four workers share a scheduler,
 resume from checkpoints and sometimes crash.
+
+## Pace a tight budget
+
+A tight budget can all go on newcomers and on early, lucky promotions, so that nobody reaches the
+last rung. A paced search only starts as many candidates as it can see through, and `forecast` tells
+you beforehand what that buys.
+
+```stet
+import local/halving { Plan, Scheduler, forecast }
+
+fn main() {
+  plan = Plan { budget: 400, rungs: [1, 3, 9, 27, 81], goal: :highest, paced: true }
+  expected = forecast(plan, 300)
+  Console.print("{expected.scores} for {expected.effort}")  // [118, 39, 13, 4, 1] for 400
+
+  var search = Scheduler<Int>.new(List.filled_by(300, id => id), plan)
+  while search.next() is :run(_) {}
+  Console.print("{search.reserved} reserved, {search.held_back()} held back")  // 118 and 282
+}
+```
+
+- **Places.** A rung above 0 has as many places as the top fraction of the scores so far on the rung
+  below, rounded down. A promotion needs a free place as well as a rank in the top, and takes it for
+  good, even if it crashes. A retry needs no new place. Nobody waits for a rung to be complete.
+- **Effort held back.** Suppose that every running job gives a score, that every free place, present
+  or still to open, is filled and gives a score, and that nobody else starts or is retried.
+  `held_back()` is the cost of those promotions still to be handed out. It isn't spent or reserved,
+  and still counts as available.
+- **Newcomers and retries.** One is handed out only if, with it running, effort spent, reserved and
+  held back would fit the budget. Effort freed by a crash, or by a report that used less, can pay
+  for one later.
+- **Order.** Of the jobs that these rules allow, one on the lowest rung goes first, so that
+  promotions are judged on as many scores as possible.
+- **Ending.** With no job allowed, you wait if one is running. Otherwise the search is out of budget
+  if a newcomer or a retry lacks only the effort, and else out of candidates.
+
+**What pacing costs.** A late, good score may find no free place, so its candidate can end paused
+although it's in the top. And a small field with an ample budget climbs higher without pacing, which
+lets more than the top fraction through in the end. With the rungs above and a budget of 2,000, a
+paced search of 50 candidates gives 50, 16, 5, 1 and 0 scores, so it stops short of the last rung
+with only 130 spent. Pacing doesn't promise the last rung, so look at the forecast first.
 
 ## The plan
 
@@ -65,6 +106,7 @@ Effort is a whole number in a unit of your choice. Rungs and candidate ids are c
 | `top` | `Fraction(1, 3)` | The share of a rung's scores so far that earn a promotion, rounded down. |
 | `resumes` | `true` | A promoted candidate carries on from its last rung, and pays only for the extra effort. **If your trials start from nothing each time, set it to `false`.** |
 | `retries` | `0` | How many more tries a candidate gets on each rung after a crash. |
+| `paced` | `false` | Each rung has a limited number of places, and effort is held back to fill them. |
 
 ## The calls
 
@@ -78,7 +120,8 @@ Effort is a whole number in a unit of your choice. Rungs and candidate ids are c
 | `leader()` | The best score on the highest rung that has any. Its candidate may have failed since, so see its `status` if that matters. |
 | `standings()` | Everyone, best first, with a status and a path: scores by rung, every trial, and effort spent. |
 | `candidate(id)`, `status(id)`, `paths[id]` | One candidate, which you can edit in place, its status and its path. An unknown id panics. |
-| `spent`, `reserved`, `available()` | Where the budget stands. |
+| `spent`, `reserved`, `available()`, `held_back()` | Where the budget stands. Nothing is held back without pacing. |
+| `forecast(plan, candidates)` | Needs no scheduler. Gives the number of `scores` on each rung, and the total `effort`, with which a paced search of that many candidates ends if nothing crashes and every job uses its whole cost. The plan needn't ask for pacing. Fails with a `PlanError` as `new` does, and a negative number panics. |
 
 A candidate is `running` while it has a job out, `finished` once it has a score on the last rung,
 and `failed` once it has crashed with no retry left. Otherwise it's `waiting` until its first score,
@@ -89,7 +132,8 @@ negative or more than the job's cost, or the score is NaN. Report a NaN as a cra
 only by its fields, so report it to the scheduler that handed it out.
 
 Each call to `next` or `report` takes time in proportion to the number of candidates. Scheduling a
-whole search took 4 ms for 1,000 candidates, 0.15 s for 10,000 and 30 s for 100,000.
+whole search took 4 ms for 1,000 candidates, 0.15 s for 10,000 and 30 s for 100,000, and a paced one
+takes about as long. A forecast answers at once for any number of candidates.
 
 ## What's proved
 
@@ -107,10 +151,11 @@ For every accepted plan, and any order of calls:
   for jobs and reporting them.
 - No call removes a trial from a path or refunds its charge, and a job only stops running by
   becoming a trial.
-- If a job is due and the budget covers it, `next` hands out a job on that rung or a higher one,
-  whatever else is running. It only says to wait while a job is running, and only ends when none is.
-- Of those that are due on a rung, the best on the rung below goes first, or on rung 0 the lowest
-  id.
+- Without pacing, if a job is due and the budget covers it, `next` hands out a job on that rung or a
+  higher one, whatever else is running, and nothing is held back.
+- `next` only says to wait while a job is running, and only ends when none is.
+- Of those that are due on a rung, and that any pacing allows, the best on the rung below goes
+  first, or on rung 0 the lowest id.
 - A report is refused exactly in the cases above, with an error that applies to it, and then changes
   nothing. Otherwise it's added to its candidate's path, and no other path changes.
 - `Job.of` never panics, and its job only counts as running if all five numbers are those of one
@@ -123,19 +168,34 @@ For every accepted plan, and any order of calls:
 - `candidate(id)` is the one that was supplied at that position, until you edit it. No other call
   changes a candidate, and replacing one leaves the others, the plan and the paths alone.
 - No sum of effort overflows, and no index is out of range if the ids that you pass are known.
-  `next`, `report` and `report_crash` never panic, unless memory runs out.
+  `next`, `report`, `report_crash` and `held_back` never panic, unless memory runs out.
+
+And for a paced search:
+
+- Effort spent, reserved and held back never together exceeds the budget. `held_back()` is the cost
+  that's described above. A promotion lowers it by just that job's cost, a score leaves it as it
+  was, a crash never raises it, and it's 0 at the end.
+- No more candidates are promoted from a rung than the top fraction of that rung's scores, and
+  `next` never waits or ends while a place is free.
+- `next` hands out a job exactly when the rules above allow one, on the lowest rung that has one,
+  and ends for the reason that they give.
+- With no crashes and whole costs, it ends with exactly the scores on each rung and the effort that
+  `forecast` gives for its plan, whatever the scores and the order of the calls.
+- `forecast` refuses just the plans that `new` does, with an error that names a fault. For 0 or more
+  candidates it always returns, without a panic.
 
 **Where the proofs stop.** They're checked for the candidate types that this project uses, and the
 one about replacing a candidate only for `Int`. The scheduler never looks inside a candidate. They
 take your scores and your `used` on trust.
 
-**Checked at run time:** that an id is known, and that a `Job` which you build with braces is one
-that `Job.of` would give. Each panics otherwise.
+**Checked at run time:** that an id is known, that a forecast's number of candidates isn't negative,
+and that a `Job` which you build with braces is one that `Job.of` would give. Each panics otherwise.
 
-**Only tested:** the defaults of `top`, `resumes`, `retries` and `used`, that an unknown id does
-panic, that a job survives JSON, and the errors' texts. The demo's workers are tested by simulation,
-and a script runs a search of 10,000 candidates.
+**Only tested:** the defaults of `top`, `resumes`, `retries`, `paced` and `used`, that an unknown id
+or a negative number of candidates does panic, that a forecast is quick and ignores `paced`, that a
+job survives JSON, and the errors' texts. The demo's workers are tested by simulation, and scripts
+run a search of 10,000 candidates. Both are done with pacing and without.
 
-Random searches are also played against a slow model that shares no logic with the scheduler. They
-include ties, infinite scores, efforts and budgets up to the largest `Int`, and reports that are
-repeated, garbled or invalid.
+Random searches, paced and not, are also played against a slow model that shares no logic with the
+scheduler. They include ties, infinite scores, efforts and budgets up to the largest `Int`, and
+reports that are repeated, garbled or invalid.
