@@ -1,11 +1,14 @@
 # Notes
 
 ## Open questions about the spec
-None.
+- Should a paced search be able to give up places, so that its budget can be cut into the effort
+  that's held back? The ticket on changing the budget allows a lower one "at any point", but rule 1
+  forbids this cut, so today it's refused. Allowing it would end rules 1 and 8 as they stand.
 
 ## Rules that must always hold
 1. Effort spent, reserved and held back never together exceeds the total budget, and each job is
-   charged once. So a paced search never ends with a place unfilled.
+   charged once. So a new budget below that sum is refused, and a paced search never ends with a
+   place unfilled.
 2. A candidate is promoted only while it ranks in its rung's top fraction.
 3. A candidate is promoted at most once per rung, and never skips a rung.
 4. Scores from different rungs are never compared. The leader has the best score on the highest
@@ -17,8 +20,12 @@ None.
    worker's reply make `Job.of` panic.
 7. A paced search never promotes more candidates from a rung than the top fraction of that rung's
    scores.
-8. With no crashes and whole costs, a paced search ends exactly as forecast, whatever the scores and
-   the order of the calls.
+8. With no crashes and whole costs, a paced search ends exactly as forecast for the budget that it
+   has at the end, whatever the scores and the order of the calls.
+9. Changing the budget loses nothing: every score, path and running job, and the rest of the plan,
+   is as it was. A change that's refused changes nothing, and never panics.
+10. A search whose budget is changed before its first job runs exactly as one that was made with the
+    new budget.
 
 ## Other rules
 - Of two equal scores, the candidate that was supplied first ranks higher. Infinities are scores.
@@ -58,6 +65,13 @@ With pacing:
 - Jobs on lower rungs go first. Within a rung, a job that isn't allowed is passed over.
 - With no job allowed or running, the search is out of budget if a newcomer or a retry lacks only
   the effort, and otherwise out of candidates.
+
+Changing the budget:
+- The number is the new total, and takes effect at once. Nothing else in a plan can be changed.
+- The least that's accepted is the effort spent, reserved and held back, and the error for less
+  gives that sum. A negative budget is always refused as negative.
+- A search that has ended out of budget carries on if the new budget allows a job. One that has
+  ended out of candidates stays ended.
 
 The forecast:
 - It's of a paced search, whether or not its plan asks for pacing. A bad plan gets the usual error.
