@@ -27,7 +27,8 @@ pub type Status = paths.Status
 pub type Path = paths.Path
 pub type Forecast = pacing.Forecast
 
-// What to do next. After `wait`, ask again once a running job has been reported.
+// What to do next. After `wait`, ask again once a running job has been reported. After `wait` or
+// `done`, a higher budget may allow a job too.
 pub type Step = run(Job) | wait | done(Ending)
 
 // Why a search is over: a job is due that lacks only the effort, or there's no such job.
@@ -46,6 +47,20 @@ pub ReportError is Shown {
       :not_running => "that job isn't running: it has already ended, or was never handed out"
       :bad_effort => "the effort used must be between 0 and the job's cost"
       :not_a_number => "a score can't be NaN"
+    }
+  }
+}
+
+// `below_committed` holds the effort spent, reserved and held back, which is the least budget that
+// would have been accepted.
+pub type BudgetError = negative_budget | below_committed(Int)
+
+pub BudgetError is Shown {
+  fn text(self) -> Text {
+    match self {
+      :negative_budget => "the budget can't be negative"
+      :below_committed(least) =>
+        "the budget can't be less than the {least} that's already spent, reserved or held back"
     }
   }
 }
@@ -127,9 +142,12 @@ pub type Scheduler<Candidate: Owned> {
     path.trials.size + Int(path.running is not none) <= @plan.rungs.size * (1 + @plan.retries)
   }
 
-  // The plan is fixed, and a candidate only changes when the caller edits it.
+  // The budget only changes when the caller sets it.
+  claim every pub method except [candidate, set_budget] { @plan.budget == old @plan.budget }
+
+  // The rest of the plan is fixed, and a candidate only changes when the caller edits it.
   claim every pub method except [candidate] {
-    @plan == old @plan
+    @plan == Plan { ..old @plan, budget: @plan.budget }
       and @paths.size == old @paths.size
       and every id in 0..@paths.size { identical(@candidate(id), (old self).candidate(id)) }
   }
@@ -211,6 +229,16 @@ pub fn Scheduler.held_back(self) -> Int {
   proof counts_are_sound(@plan, @entered, @live, @paths)
   pacing.cost_to_fill(@plan, @entered, @live, @available())
     else panic("the budget always covers the effort that's held back")
+}
+
+// Sets a new total budget for the whole search, which has to cover the effort that's already spent,
+// reserved and held back. A change that's refused changes nothing.
+pub fn Scheduler.set_budget(edit self, budget: Int) fails BudgetError {
+  if budget < 0 { fail :negative_budget }
+  committed = @spent + @reserved + @held_back()
+  if budget < committed { fail :below_committed(committed) }
+
+  @plan.budget = budget
 }
 
 // Hands out a job and reserves its cost. Higher rungs go first, or lower ones in a paced search.
