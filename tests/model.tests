@@ -1,7 +1,9 @@
 // Plays random searches against a slow model, which keeps only a log of jobs and works everything
 // else out from it. It shares the package's plain data types, and calls none of its code.
 
-import halving { Fraction, Goal, Job, Leader, Plan, ReportError, Scheduler, Status, Step }
+import halving {
+  BudgetError, Fraction, Goal, Job, Leader, Plan, ReportError, Scheduler, Status, Step,
+}
 import random
 
 // A running job has no `used` yet, and one that crashed has no score.
@@ -126,6 +128,16 @@ fn Model.refusal(self, job: Job, score: F64?, used: Int?) -> ReportError? {
   none
 }
 
+fn Model.committed(self) -> i128 { @held_back() + @spent() + @reserved() }
+
+// Takes the new budget, or says why it has to be refused.
+fn Model.set_budget(edit self, budget: Int) -> BudgetError? {
+  if budget < 0 { return :negative_budget }
+  if @committed() > budget { return :below_committed(Int(@committed())) }
+  @plan.budget = budget
+  none
+}
+
 // Every score, from the highest rung down.
 fn Model.all_scores(self) -> List<Leader> {
   List.filled_by(@plan.rungs.size, rung => @ranked(rung)).reversed().flat_map(scores => scores)
@@ -151,6 +163,7 @@ fn Model.status(self, id: Size) -> Status {
 }
 
 fn expect_same(scheduler: Scheduler<Int>, model: Model) {
+  expect scheduler.plan == model.plan
   expect (scheduler.spent, scheduler.reserved) == (model.spent(), model.reserved())
   expect scheduler.spent + scheduler.reserved <= model.plan.budget
   expect scheduler.available() == model.plan.budget - model.spent() - model.reserved()
@@ -302,18 +315,41 @@ fn send_a_doubtful_report(edit scheduler: Scheduler<Int>, edit model: Model, edi
   send(edit scheduler, edit model, job, score, used)
 }
 
-// Plays a search to its end, and compares the scheduler with the model at every step.
-fn play(edit rng: random.Rng, take plan: Plan, scores: [F64]) -> Model {
+// Offers both a budget, which is often at the edge of what's committed, or of one more job.
+fn change_the_budget(edit scheduler: Scheduler<Int>, edit model: Model, edit rng: random.Rng) {
+  least = Int(model.committed())
+  more = least.checked_add(pick(edit rng, model.plan.rungs)) else Int.max_value()
+  budget = if rng.chance(0.7) {
+    pick(edit rng, [least - 1, least, more - 1, more, model.plan.budget, model.spent()])
+  } else {
+    pick(edit rng, [rng.below(150), 0, -1, Int.min_value(), Int.max_value()])
+  }
+
+  before = copy scheduler
+  var refusal: BudgetError? = none
+  scheduler.set_budget(budget) catch error { refusal = error }
+  expect refusal == model.set_budget(budget)
+  if refusal is not none { expect scheduler == before }
+  expect_same(scheduler, model)
+}
+
+// Plays a search to its end, and compares the scheduler with the model at every step. If its budget
+// is changing, it's usually offered a new one when it ends too, and is then played on.
+fn play(edit rng: random.Rng, take plan: Plan, scores: [F64], is_changing: Bool = false) -> Model {
   candidates = List.filled_by(rng.below(20), _ => random_candidate(edit rng))
   var model = Model { candidates, plan }
   var scheduler = Scheduler<Int>.new(model.candidates, model.plan)
   eagerness = 0.2 + 0.6 * rng.float()
 
   loop {
+    if is_changing and rng.chance(0.1) { change_the_budget(edit scheduler, edit model, edit rng) }
     if rng.chance(eagerness) {
       step = scheduler.next()
       expect step == model.next()
-      if step is :done(_) { break }
+      if step is :done(_) {
+        if not is_changing or rng.chance(0.1) { break }
+        change_the_budget(edit scheduler, edit model, edit rng)
+      }
     } else {
       end_a_job(edit scheduler, edit model, edit rng, scores)
     }
@@ -374,6 +410,23 @@ test "a paced search agrees with the model at every step, and fills every place"
   _ = play_paced(seed, each(false, true))
 }
 
+test "so does a search whose budget keeps changing, paced or not" (seed: u64) {
+  var rng = random.new(seed)
+  plan = if each(false, true) { huge_plan(edit rng) } else { random_plan(edit rng) }
+  _ = play(edit rng, Plan { ..plan, paced: each(false, true) }, plain_scores, is_changing: true)
+}
+
+test "the changing searches reach the cases that they're meant for" {
+  plan = Plan { budget: 10, rungs: [1, 3, 9], goal: :highest, retries: 1, paced: each(false, true) }
+  searches = List.filled_by(100, seed => {
+    var rng = random.new(u64(seed))
+    play(edit rng, plan, plain_scores, is_changing: true)
+  })
+
+  expect searches.any(model => model.spent() == model.plan.budget and 0 < model.spent() < 10)
+  expect searches.any(model => model.spent() > 10 and model.log.any(row => row.job.rung == 2))
+}
+
 // Whether a candidate in the top of the rung below was never promoted to this one.
 fn Model.has_left_out(self, rung: Size) -> Bool {
   @qualified(rung).any(id => not @log.any(row => row.job.candidate == id and row.job.rung == rung))
@@ -398,7 +451,13 @@ test "with no crashes and whole costs, a paced search ends as forecast" (seed: u
   eagerness = 0.1 + 0.8 * rng.float()
   var scheduler = Scheduler<Int>.new(List.filled(count, 0), Plan { ..plan, paced: true })
   var running = List<Job>()
+  is_changing = each(false, true)
   loop {
+    if is_changing and rng.chance(0.2) {
+      budget = pick(edit rng, [rng.below(150), plan.budget, plan.budget / 2])
+      scheduler.set_budget(budget) catch :below_committed(least) { scheduler.set_budget(least) }
+    }
+
     if running.is_empty() or rng.chance(eagerness) {
       match scheduler.next() {
         :run(job) => running.push(job)
@@ -410,7 +469,8 @@ test "with no crashes and whole costs, a paced search ends as forecast" (seed: u
     }
   }
 
-  expected = halving.forecast(Plan { ..plan, paced: rng.chance(0.5) }, count)
+  last_budget = if is_changing { scheduler.plan.budget } else { plan.budget }
+  expected = halving.forecast(Plan { ..plan, budget: last_budget, paced: rng.chance(0.5) }, count)
   expect scheduler.spent == expected.effort and expected.scores.size == plan.rungs.size
   for rung, scores in expected.scores {
     expect scheduler.paths.count(path => path.scores.size > rung) == scores
