@@ -30,3 +30,34 @@ test "workers that run at the same time finish the search, within its budget" {
     }
   }
 }
+
+test "the budget can be changed while workers run, and they can be started again with more" {
+  plan = Plan { budget: 300, rungs: [20, 60, 180], goal: :lowest, paced: each(false, true) }
+  with Search = Tuning { scheduler: Scheduler(candidates()[..27], plan) } {
+    simulate(() => tasks.each_index(9, at => {
+      if at > 0 { return work() }
+
+      // One task keeps cutting the budget as far as it will go, and raising it again.
+      for _ in 0..4 {
+        _ = tasks.sleep(1ms)
+        Search.scheduler.set_budget(0) catch :below_committed(least) {
+          Search.scheduler.set_budget(least)
+        }
+
+        _ = tasks.sleep(1ms)
+        Search.scheduler.set_budget(Search.scheduler.plan.budget + 100)
+        job_ended.wake_all()
+      }
+    }))
+
+    before = copy Search.scheduler
+    expect before.reserved == 0 and before.held_back() == 0 and before.spent <= before.plan.budget
+
+    Search.scheduler.set_budget(100_000)
+    simulate(() => tasks.each_index(8, _ => work()))
+    expect Search.next() == :done(:out_of_candidates)
+    for id, path in before.paths {
+      expect Search.scheduler.paths[id].trials[..path.trials.size] == path.trials
+    }
+  }
+}
