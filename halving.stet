@@ -234,10 +234,25 @@ pub fn Scheduler.held_back(self) -> Int {
 // Sets a new total budget for the whole search, which has to cover the effort that's already spent,
 // reserved and held back. A change that's refused changes nothing.
 pub fn Scheduler.set_budget(edit self, budget: Int) fails BudgetError {
+  spec least = old @spent + old @reserved + (old self).held_back()
+
+  claim never panics
+  claim succeeds == (budget >= least)
+  claim (fails :negative_budget) == (budget < 0)
+  claim if fails BudgetError(:below_committed(effort)) { effort == least }
+  claim if fails { identical(self, old self) }
+  claim if succeeds { @plan.budget == budget }
+
+  // Nothing is lost.
+  claim identical(@paths, old @paths) and identical(@rankings, old @rankings)
+  claim @spent == old @spent and @reserved == old @reserved
+  claim @held_back() == (old self).held_back()
+
   if budget < 0 { fail :negative_budget }
   committed = @spent + @reserved + @held_back()
   if budget < committed { fail :below_committed(committed) }
 
+  proof pacing.budget_changes_no_cost(@plan, budget, @entered, @live, @plan.rungs.size)
   @plan.budget = budget
 }
 

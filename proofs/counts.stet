@@ -122,3 +122,24 @@ proof fn last_trial_was_smooth(all: [Path], id: Int, path: Path, trial: Trial) {
     and trial.outcome is :scored(_)
     and trial.used == trial.job.to - trial.job.from
 }
+
+// Until its first job, a search has only its plan and its candidates to tell it from any other.
+internal proof fn nothing_has_happened<Candidate: Owned>(scheduler: Scheduler<Candidate>) {
+  spec plan = scheduler.plan
+  spec zeros = List.filled(plan.rungs.size, 0)
+
+  require every path in scheduler.paths { path.trials.is_empty() and path.running is none }
+
+  claim scheduler.spent == 0 and scheduler.reserved == 0 and scheduler.held_back() == 0
+  claim scheduler.entered == zeros and scheduler.live == zeros
+  claim every ranked in scheduler.rankings { ranked.entries.is_empty() }
+  claim every path in scheduler.paths {
+    path.scores.is_empty() and path.crashes == 0 and path.spent == 0
+  }
+
+  prove every path in scheduler.paths {
+    path.scores.is_empty() and path.crashes == 0 and path.spent == 0
+  }
+
+  pacing.nothing_is_owed_at_first(plan, plan.rungs.size)
+}
