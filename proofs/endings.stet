@@ -102,6 +102,8 @@ proof fn smooth_ending_is_forecast<Candidate: Owned>(scheduler: Scheduler<Candid
   prove every rung in 0..rungs { live[rung] == pacing.scores_from(plan, starters, rung) }
 
   pacing.owed_completes_the_search(plan, entered, live, rungs)
+
+  // The effort spent is that of a whole search with this many starters.
   prove scheduler.spent == pacing.effort_from(plan, starters, rungs)
   if all.find_where(path => path.scores.is_empty()) is some(id) {
     entrants_have_scored(all, 0)
@@ -112,6 +114,7 @@ proof fn smooth_ending_is_forecast<Candidate: Owned>(scheduler: Scheduler<Candid
     pacing.owed_completes_the_search(plan, entered, live.with_item_at(0, starters + 1), rungs)
   }
 
+  // So it's the largest search that the budget covers, as a forecast is.
   prove starters == all.size or pacing.effort_from(plan, starters + 1, rungs) > plan.budget
   prove every expected: Forecast {
     if pacing.is_forecast(expected, plan, all.size) { expected.scores[0] == starters }
