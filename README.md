@@ -94,13 +94,49 @@ lets more than the top fraction through in the end. With the rungs above and a b
 paced search of 50 candidates gives 50, 16, 5, 1 and 0 scores, so it stops short of the last rung
 with only 130 spent. Pacing doesn't promise the last rung, so look at the forecast first.
 
+## Change the budget
+
+`set_budget` gives a search a new total, higher or lower, as often as you like. It takes effect at
+once, every score is kept, and running jobs carry on. This search runs out, and is given more.
+
+```stet
+import local/halving { Plan, Scheduler }
+
+// Runs a search to its end, with each candidate's id as its score.
+fn run(edit search: Scheduler<Int>) {
+  while search.next() is :run(job) { search.report(job, F64(job.candidate)) }
+
+  leader = search.leader() else return
+  Console.print("{search.next()}: {leader.candidate} leads, with {search.spent} spent")
+}
+
+fn main() {
+  plan = Plan { budget: 100, rungs: [1, 3, 9], goal: :highest, paced: true }
+  var search = Scheduler<Int>.new(List.filled_by(100, id => id), plan)
+  run(edit search)  // done(out_of_budget): 43 leads, with 96 spent
+
+  search.set_budget(189)  // This is the new total, and not an amount to add.
+  run(edit search)  // done(out_of_budget): 80 leads, with 189 spent
+}
+```
+
+- **Raising it.** Ask for jobs again afterward, so wake any workers that are waiting, and restart
+  any that have stopped. A search that's out of budget carries on if the new budget allows a job,
+  and one that's out of candidates stays ended.
+- **Lowering it.** The budget has to cover the effort that's already spent, reserved and held back.
+  Less fails with `:below_committed(least)`, where `least` is that sum. To give back all that you
+  can, set the budget to `least`. A negative budget fails with `:negative_budget`. Both are a
+  `BudgetError`, and change nothing.
+- **Promotions stand.** A paced search that's given more late keeps its earlier places for those
+  who took them. So it may promote different candidates from one that had it all from the start.
+
 ## The plan
 
 Effort is a whole number in a unit of your choice. Rungs and candidate ids are counted from 0.
 
 | Field | Default | Meaning |
 |-|-|-|
-| `budget` | | The most effort that all trials together may use. |
+| `budget` | | The most effort that all trials together may use. It's the only field that can be changed during a search. |
 | `rungs` | | The total effort that a candidate has had by the end of each rung. It has to rise. |
 | `goal` | | Whether the `:highest` or the `:lowest` score is best. |
 | `top` | `Fraction(1, 3)` | The share of a rung's scores so far that earn a promotion, rounded down. |
@@ -116,6 +152,7 @@ Effort is a whole number in a unit of your choice. Rungs and candidate ids are c
 | `next()` | Returns `:run(job)` and reserves its cost; or `:wait`, until a running job is reported; or `:done(:out_of_budget)` or `:done(:out_of_candidates)`. A job says to take `job.candidate` from effort `job.from` to `job.to`. |
 | `report(job, score)` | Records a score, and charges the job's cost. Add `used: n` if it took less. |
 | `report_crash(job)` | Records that a job gave no score. It takes `used` too. Call it for a trial that you give up on as well, since its effort stays reserved until you do. |
+| `set_budget(budget)` | Sets a new total for the whole search, which `plan.budget` then shows. Fails with a `BudgetError` if it's negative, or less than the effort spent, reserved and held back. |
 | `Job.of(candidate, rung, from, to, retry)` | Rebuilds a job from the numbers in a worker's reply, or returns none if no job could have them. A job can also be a field of a JSON message of yours, and is checked as it's decoded. |
 | `leader()` | The best score on the highest rung that has any. Its candidate may have failed since, so see its `status` if that matters. |
 | `standings()` | Everyone, best first, with a status and a path: scores by rung, every trial, and effort spent. |
@@ -168,7 +205,19 @@ For every accepted plan, and any order of calls:
 - `candidate(id)` is the one that was supplied at that position, until you edit it. No other call
   changes a candidate, and replacing one leaves the others, the plan and the paths alone.
 - No sum of effort overflows, and no index is out of range if the ids that you pass are known.
-  `next`, `report`, `report_crash` and `held_back` never panic, unless memory runs out.
+  `next`, `report`, `report_crash`, `held_back` and `set_budget` never panic, unless memory runs
+  out.
+
+When the budget is changed, the rules above and below hold for the new one, and:
+
+- A budget is accepted exactly when it covers the effort spent, reserved and held back, and the plan
+  then shows it. Otherwise nothing changes, and the error says that it's negative, or else gives
+  that sum.
+- Every score, path, running job and candidate is as it was, and so are the rest of the plan and the
+  effort spent, reserved and held back. No other call changes the plan.
+- Before its first job, a search accepts any budget of 0 or more, and is then identical to one that
+  was made with that budget.
+- A search that has ended out of candidates stays ended.
 
 And for a paced search:
 
@@ -180,22 +229,25 @@ And for a paced search:
 - `next` hands out a job exactly when the rules above allow one, on the lowest rung that has one,
   and ends for the reason that they give.
 - With no crashes and whole costs, it ends with exactly the scores on each rung and the effort that
-  `forecast` gives for its plan, whatever the scores and the order of the calls.
+  `forecast` gives for its plan, with the budget that it has at the end, whatever the scores and the
+  order of the calls.
 - `forecast` refuses just the plans that `new` does, with an error that names a fault. For 0 or more
   candidates it always returns, without a panic.
 
-**Where the proofs stop.** They're checked for the candidate types that this project uses, and the
-one about replacing a candidate only for `Int`. The scheduler never looks inside a candidate. They
-take your scores and your `used` on trust.
+**Where the proofs stop.** They're checked for the candidate types that this project uses. Those
+about replacing a candidate, and about changing the budget before the first job or after the last
+candidate, are only checked for `Int`. The scheduler never looks inside a candidate. They take your
+scores and your `used` on trust.
 
 **Checked at run time:** that an id is known, that a forecast's number of candidates isn't negative,
 and that a `Job` which you build with braces is one that `Job.of` would give. Each panics otherwise.
 
 **Only tested:** the defaults of `top`, `resumes`, `retries`, `paced` and `used`, that an unknown id
 or a negative number of candidates does panic, that a forecast is quick and ignores `paced`, that a
-job survives JSON, and the errors' texts. The demo's workers are tested by simulation, and scripts
-run a search of 10,000 candidates. Both are done with pacing and without.
+job survives JSON, and the errors' texts. The demo's workers are tested by simulation, also while
+the budget changes, and scripts run a search of 10,000 candidates. Both are done with pacing and
+without.
 
 Random searches, paced and not, are also played against a slow model that shares no logic with the
-scheduler. They include ties, infinite scores, efforts and budgets up to the largest `Int`, and
-reports that are repeated, garbled or invalid.
+scheduler. They include ties, infinite scores, efforts and budgets up to the largest `Int`,
+budgets that keep changing, and reports that are repeated, garbled or invalid.
