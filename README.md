@@ -174,7 +174,14 @@ takes about as long. A forecast answers at once for any number of candidates.
 
 ## What's proved
 
-A plan is accepted exactly when it makes sense, and otherwise its error names a fault that it has.
+A plan is accepted exactly when it has at least one rung, its rungs are above 0 and rising, `top` is
+above 0 and at most 1, and neither `budget` nor `retries` is negative. Otherwise its error names one
+of those faults that it has.
+
+A candidate is *due* a job on its next rung if it isn't running, finished or failed, and, above rung
+0, it's in the top fraction of the rung below. So a retry has to wait while its candidate is out of
+the top, and may never come.
+
 For every accepted plan, and any order of calls:
 
 - Effort spent plus effort reserved never exceeds the budget, and `available()` is the rest. A job
@@ -191,14 +198,16 @@ For every accepted plan, and any order of calls:
 - Without pacing, if a job is due and the budget covers it, `next` hands out a job on that rung or a
   higher one, whatever else is running, and nothing is held back.
 - `next` only says to wait while a job is running, and only ends when none is.
-- Of those that are due on a rung, and that any pacing allows, the best on the rung below goes
-  first, or on rung 0 the lowest id.
-- A report is refused exactly in the cases above, with an error that applies to it, and then changes
-  nothing. Otherwise it's added to its candidate's path, and no other path changes.
-- `Job.of` never panics, and its job only counts as running if all five numbers are those of one
-  that is.
+- Of the candidates that are due on a rung, the best on the rung below goes first, or on rung 0 the
+  lowest id. A paced search passes over any whose job its rules don't allow.
+- A report is refused exactly when its job isn't running, its `used` is out of range or its score is
+  NaN. The error names a fault that it has, and nothing changes. Any other report is added to its
+  candidate's path, and no other path changes.
+- `Job.of` never panics. A job that it rebuilds only counts as running if all five numbers match a
+  running job's.
 - The leader has the best score on the highest rung that has any.
-- Each status means what's said above, and the path of a finished or failed candidate never changes.
+- Each status means what "The calls" says, and the path of a finished or failed candidate never
+  changes.
 - The standings list each candidate once, with its own status and path, starting with the leader.
   Those with a score on a higher rung come first, and two that have reached the same rung are
   ordered by their scores on that rung alone. A tie, or having no score, is settled by id.
@@ -208,7 +217,7 @@ For every accepted plan, and any order of calls:
   `next`, `report`, `report_crash`, `held_back` and `set_budget` never panic, unless memory runs
   out.
 
-When the budget is changed, the rules above and below hold for the new one, and:
+When the budget is changed, every rule in this section holds for the new one, and:
 
 - A budget is accepted exactly when it covers the effort spent, reserved and held back, and the plan
   then shows it. Otherwise nothing changes, and the error says that it's negative, or else gives
@@ -222,22 +231,27 @@ When the budget is changed, the rules above and below hold for the new one, and:
 And for a paced search:
 
 - Effort spent, reserved and held back never together exceeds the budget. `held_back()` is the cost
-  that's described above. A promotion lowers it by just that job's cost, a score leaves it as it
-  was, a crash never raises it, and it's 0 at the end.
+  of the promotions still to come, as "Pace a tight budget" defines it. A promotion lowers it by
+  just that job's cost, a score leaves it as it was, a crash never raises it, and it's 0 at the end.
 - No more candidates are promoted from a rung than the top fraction of that rung's scores, and
   `next` never waits or ends while a place is free.
-- `next` hands out a job exactly when the rules above allow one, on the lowest rung that has one,
-  and ends for the reason that they give.
+- `next` hands out a job exactly when one is due and the rules of pacing allow it, on the lowest
+  rung that has one. When it ends, it gives the reason that those rules do.
 - With no crashes and whole costs, it ends with exactly the scores on each rung and the effort that
   `forecast` gives for its plan, with the budget that it has at the end, whatever the scores and the
   order of the calls.
 - `forecast` refuses just the plans that `new` does, with an error that names a fault. For 0 or more
   candidates it always returns, without a panic.
 
-**Where the proofs stop.** They're checked for the candidate types that this project uses. Those
-about replacing a candidate, and about changing the budget before the first job or after the last
-candidate, are only checked for `Int`. The scheduler never looks inside a candidate. They take your
-scores and your `used` on trust.
+**Where the proofs stop.** They're checked for the candidate types that this project uses, though
+the scheduler never looks inside a candidate. Three are only checked for `Int`: those about
+replacing a candidate, setting the budget before the first job, and a search staying ended.
+
+The proofs take your scores and your `used` on trust. The budget only counts the effort that's
+charged, so it's up to you to stop a trial at `job.to`, or when you give up on it.
+
+They don't promise that anyone reaches the last rung, or that the best candidate leads in the end.
+A forecast allows for no crashes, and on a tight budget even one can leave the last rung empty.
 
 **Checked at run time:** that an id is known, that a forecast's number of candidates isn't negative,
 and that a `Job` which you build with braces is one that `Job.of` would give. Each panics otherwise.
