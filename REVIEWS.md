@@ -46,3 +46,54 @@ An earlier ticket settled these, and each still behaves as NOTES.md or README.md
 - Another scheduler's job is accepted if it matches, so its score goes to the wrong candidate.
 - A report of an overrun is refused, so the search waits until the caller reports a smaller figure.
 - After `used: 4` on a job from 0 to 10, the next one starts from 10.
+
+## 2027-01-07, a second review, of commit f480f3c
+
+**No bug found.**
+
+### What was tried
+This looked where the review above didn't. All of it was done from outside projects that add the
+package, apart from the demo and the package's own release.
+- Every order of calls for 320 plans with 3 candidates (28 million states), paced and not, with
+  crashes, reports that use nothing, and one change of budget. None overspent, promoted twice or
+  from outside the top, or waited for nothing. An ended search could be restarted by a larger budget
+  exactly when it said that it was out of budget.
+- 5,000 random searches, with efforts and fractions near the largest `Int`, gave the same output
+  natively, in JavaScript and in Wasm. Flipping the goal and negating the scores changed no job and
+  no standing.
+- 200 paced searches shared by four threads, which repeated every report and kept raising the
+  budget. All ended as forecast. The demo ran 1,000 times, 16 at once, and never hung or failed.
+- `stet release` of the package, and of a caller with its own candidate type and `must only panic
+  explicitly`. Both pass, and so does that caller's `stet prove deps`.
+- Plans read from JSON, good and bad, and trials and leaders with infinite scores sent through it.
+- Times with 4 MB candidates, a million retries, 1,000 rungs, and standings, or a new budget, after
+  every report. The slowest took 1.5 s. A forecast for 100,000 rungs took 0.05 s.
+
+### For the owner to decide
+These follow the written rules too, and have the same defaults as the four above.
+
+5. **Newcomers can take the effort that a retry needs, even if the crash cost nothing.** Take a
+   paced search of 300 candidates, rungs 1, 3, 9, 27, 81, a budget of 400 and 3 retries. Crash the
+   one job on the last rung with `used: 0`, as when a worker fails to start. Its retry costs 54, and
+   54 is available, but lower rungs go first. The search ends out of budget with 134, 44, 14, 4 and
+   0 scores and 378 spent, and the retry never comes. With a budget of 297, a free crash of the
+   first job on any rung above 0 also leaves the last rung empty, while with only 81 candidates none
+   does. Unlike in 1, the budget is enough. Should a retry that fits go before newcomers?
+6. **A crash can hold a place that nobody may use.** Take a paced search of 9 candidates, rungs 1,
+   3, 9, a budget of 1,000 and 5 retries. Start all nine, report 0 to 2, and take 2's promotion.
+   Report the other six, and then crash 2. It's now out of the top, so it gets no retry, and 6,
+   which is in the top, gets no place. The search ends out of candidates with 9, 2 and 0 scores and
+   15 spent, where the forecast is 9, 3 and 1. Should that place be passed on?
+7. **With no retries, one crash can cost the last rung however ample the budget, paced or not.**
+   Take 81 candidates that each score 80 minus their id, rungs 1, 3, 9, 27, 81 and a budget of
+   100,000. Crash the first job, and the search ends out of candidates with 80, 26, 8, 2 and 0
+   scores and 217 spent. The first job of any other rung also leaves the last one empty. README.md
+   only warns of this for a tight budget. Should a rung's best always be allowed up at the end?
+8. **A search can't be saved, so a restart loses the scores that were paid for.** A caller can't
+   write a `Scheduler` or its standings as JSON, or a `Scheduler` as bytes. It can save the trials,
+   but a new scheduler refuses them as not running, and they don't keep the order of the calls. With
+   100 candidates, rungs 1, 3, 9 and a budget of 100, eight jobs at a time, reported oldest first,
+   give 20, 16 and 8 scores. Starting again, one job at a time, and answering from those trials,
+   gives 16, 12 and 10, and needs 12 more effort than the 100 already paid. Replaying a log of every
+   call does restore it, but README.md doesn't suggest that. Nobody has asked for saving, though
+   "another night on the machines" may well span a restart. Is it wanted?
