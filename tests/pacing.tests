@@ -189,3 +189,49 @@ test "a newcomer doesn't fit if the sum would be too large for an Int" {
   expect scheduler.next() == :done(:out_of_budget)
   expect forecast(plan, 3).scores == [2, 0] and forecast(plan, 3).effort == 2
 }
+
+const five_rungs: List<Int> = [1, 3, 9, 27, 81]
+
+fn Scheduler.scores_by_rung(self) -> List<Int> {
+  List.filled_by(@plan.rungs.size, rung => Int(@paths.count(path => path.scores.size > rung)))
+}
+
+// Reports each job until one is on this rung, and returns that one, which is still running.
+fn Scheduler.run_up_to(edit self, rung: Int) -> Job {
+  loop {
+    :run(job) = @next() else panic("the test expects a job on rung {rung}")
+    if job.rung == rung { return job }
+    @score([job.candidate])
+  }
+}
+
+test "newcomers don't take the effort that a retry on the last rung needs" {
+  var scheduler = search(300, paced(400, five_rungs, retries: 3))
+  scheduler.report_crash(scheduler.run_up_to(4), used: 0)
+  expect scheduler.next() == :run(Job { candidate: 117, rung: 4, from: 27, to: 81, retry: 1 })
+
+  scheduler.score([117])
+  expect scheduler.next() == :done(:out_of_budget)
+  expect scheduler.scores_by_rung() == [118, 39, 13, 4, 1] and scheduler.spent == 400
+  expect scheduler.leader() == Leader { candidate: 117, rung: 4, score: 117.0 }
+}
+
+test "a crash that uses nothing costs no rung, even with no effort to spare" {
+  var scheduler = search(300, paced(297, five_rungs, retries: 3))
+  scheduler.report_crash(scheduler.run_up_to(each(0..5)), used: 0)
+  _ = scheduler.run_singly()
+  expect scheduler.next() == :done(:out_of_budget)
+  expect scheduler.scores_by_rung() == [81, 27, 9, 3, 1] and scheduler.spent == 297
+  expect scheduler.leader() == Leader { candidate: 80, rung: 4, score: 80.0 }
+}
+
+test "a retry goes before a better candidate's promotion" {
+  var scheduler = search(6, paced(100, [1, 3], retries: 1))
+  _ = scheduler.ask()
+  scheduler.score([0, 1, 4])
+  expect scheduler.ask() == [(4, 1)]
+
+  scheduler.score([2, 3, 5])
+  scheduler.report_crash(scheduler.job_of(4))
+  expect scheduler.ask() == [(4, 1), (5, 1)]
+}
