@@ -296,13 +296,22 @@ pub fn Scheduler.next(edit self) -> Step {
     }
   }
 
-  // With pacing, a job is handed out whenever one is allowed: the first on the lowest such rung.
+  // With pacing, no newcomer or promotion is handed out while a retry is allowed, on any rung.
+  claim every rung in 0..@plan.rungs.size {
+    if @plan.paced and (old self).has_allowed_retry(rung) {
+      result is :run(job) and job.retry > 0 and job.rung <= rung
+    }
+  }
+
+  // A job is handed out whenever one is allowed: the first of its kind, on the lowest such rung.
   claim if result is :run(job) and @plan.paced {
     (old self).is_first_allowed(job.candidate, job.rung)
   }
 
   claim every rung in 0..@plan.rungs.size {
-    if @plan.paced and (old self).has_allowed(rung) { result is :run(job) and job.rung <= rung }
+    if @plan.paced and (old self).has_allowed(rung) {
+      result is :run(job) and (job.retry > 0 or job.rung <= rung)
+    }
   }
 
   // A free place can always be filled, so a paced search never ends with one.
@@ -764,10 +773,21 @@ spec fn Scheduler.has_allowed(self, rung: Int) -> Bool {
   any id in 0..@paths.size { @is_allowed(id, rung) }
 }
 
+spec fn Scheduler.has_allowed_retry(self, rung: Int) -> Bool {
+  any id, path in @paths { @is_allowed(id, rung) and is_retry(path) }
+}
+
 // Whether the candidate is allowed this rung, and nobody else who's allowed it has a better right.
+// A retry's right is better than any first try's.
 spec fn Scheduler.is_first_allowed(self, id: Int, rung: Int) -> Bool {
-  @is_allowed(id, rung) and every other in 0..@paths.size {
-    if other != id and @is_allowed(other, rung) { @goes_before(id, other, rung) }
+  @is_allowed(id, rung) and every other, path in @paths {
+    if other != id and @is_allowed(other, rung) {
+      if is_retry(path) == is_retry(@paths[id]) {
+        @goes_before(id, other, rung)
+      } else {
+        is_retry(@paths[id])
+      }
+    }
   }
 }
 
@@ -809,6 +829,9 @@ spec fn is_smooth(all: [Path]) -> Bool {
 
 // Whether the candidate's next job would be its first on a rung above 0.
 spec fn is_promotion(path: Path) -> Bool { path.scores.size > 0 and path.crashes == 0 }
+
+// Whether the candidate's next job would replace one that crashed.
+spec fn is_retry(path: Path) -> Bool { path.crashes > 0 }
 
 // Whether the candidate has a score on this rung, or is running there.
 spec fn is_live(path: Path, rung: Int) -> Bool {

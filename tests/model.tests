@@ -104,6 +104,10 @@ fn Model.next(edit self) -> Step {
     }
   }
 
+  if @plan.paced {
+    due = due.filter(job => job.retry > 0) + due.filter(job => job.retry == 0)
+  }
+
   if due.first_where(job => @allows(job)) is some(job) {
     @log.push(Row { job })
     return :run(job)
