@@ -26,13 +26,13 @@
    is as it was. A change that's refused changes nothing, and never panics.
 10. A search whose budget is changed before its first job runs exactly as one that was made with the
     new budget.
+11. A paced search never hands out a newcomer or a promotion while a retry is allowed.
 
 ## Other rules
 - Of two equal scores, the candidate that was supplied first ranks higher. Infinities are scores.
 - The top fraction rounds down, so a small field can end below the last rung with budget to spare.
-- Within a rung the best-ranked goes first, and on rung 0 the lowest id. A retry keeps its turn, so
-  on rung 0 it comes before anyone new, and one candidate with many retries can use the whole
-  budget.
+- Within a rung the best-ranked goes first, and on rung 0 the lowest id. A retry on rung 0 comes
+  before anyone new, so one candidate with many retries can use the whole budget.
 - A promotion is never taken back, and no job is cut short to fit.
 - A crash doesn't count toward its rung's size. The candidate keeps its scores and its ranks on the
   rungs below, so its promotion isn't passed on, and it can be the leader even once it has failed.
@@ -50,6 +50,7 @@
 Without pacing, which is the default:
 - Jobs on higher rungs go first. If the budget can't cover one, a cheaper job on a lower rung is
   given instead. No effort is held back.
+- A retry keeps its candidate's turn among the promotions to its rung.
 - A candidate that was early and lucky keeps its promotion, so more than the top fraction of a rung
   may have been promoted by the end.
 
@@ -62,7 +63,8 @@ With pacing:
 - A newcomer or a retry is handed out only if, with it running, effort spent, reserved and held back
   would fit the budget. A sum too large for an `Int` doesn't fit. Effort that's freed by a crash, or
   by a report that used less, can pay for one later.
-- Jobs on lower rungs go first. Within a rung, a job that isn't allowed is passed over.
+- Retries go first, then newcomers, and then promotions. Among retries, and among promotions, lower
+  rungs go first. A job that isn't allowed is passed over, and holds nothing up.
 - With no job allowed or running, the search is out of budget if a newcomer or a retry lacks only
   the effort, and otherwise out of candidates.
 

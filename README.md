@@ -83,8 +83,9 @@ fn main() {
 - **Newcomers and retries.** One is handed out only if, with it running, effort spent, reserved and
   held back would fit the budget. Effort freed by a crash, or by a report that used less, can pay
   for one later.
-- **Order.** Of the jobs that these rules allow, one on the lowest rung goes first, so that
-  promotions are judged on as many scores as possible.
+- **Order.** Of the jobs that these rules allow, retries go first, from the lowest rung up, so that
+  nobody else takes the effort that they need. Then the lowest rung goes first, so that promotions
+  are judged on as many scores as possible. A retry that doesn't fit holds nothing up.
 - **Ending.** With no job allowed, you wait if one is running. Otherwise the search is out of budget
   if a newcomer or a retry lacks only the effort, and else out of candidates.
 

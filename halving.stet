@@ -256,7 +256,8 @@ pub fn Scheduler.set_budget(edit self, budget: Int) fails BudgetError {
   @plan.budget = budget
 }
 
-// Hands out a job and reserves its cost. Higher rungs go first, or lower ones in a paced search.
+// Hands out a job and reserves its cost. Higher rungs go first. In a paced search retries do, and
+// then lower rungs.
 pub fn Scheduler.next(edit self) -> Step {
   claim never panics
 
@@ -392,7 +393,8 @@ fn Scheduler.choose(self) -> Step {
   if @reserved > 0 { :wait } else { :done(ending) }
 }
 
-// Lower rungs come first, so that promotions are judged on as many scores as possible.
+// Retries come first, so that nobody else takes the effort that a crash has freed. After that,
+// lower rungs do, so that promotions are judged on as many scores as possible.
 fn Scheduler.choose_paced(self) -> Step {
   proved require @plan.paced
   claim if result is :run(job) {
@@ -400,7 +402,11 @@ fn Scheduler.choose_paced(self) -> Step {
   }
 
   claim every rung in 0..@plan.rungs.size {
-    if @has_allowed(rung) { result is :run(job) and job.rung <= rung }
+    if @has_allowed_retry(rung) { result is :run(job) and job.retry > 0 and job.rung <= rung }
+  }
+
+  claim every rung in 0..@plan.rungs.size {
+    if @has_allowed(rung) { result is :run(job) and (job.retry > 0 or job.rung <= rung) }
   }
 
   claim if result is not :run(_) { (result is :wait) == (@reserved > 0) }
@@ -410,18 +416,24 @@ fn Scheduler.choose_paced(self) -> Step {
 
   var ending = Ending.out_of_candidates
   for rung in 0..@plan.rungs.size {
+    // If this retry doesn't fit, nor would any other on its rung.
+    retry = @first_due(rung, path => path.crashes > 0) else continue
+    if @has_room_for(retry) { return :run(retry) }
+    ending = :out_of_budget
+  }
+
+  if @first_due(0, path => path.crashes == 0) is some(newcomer) {
+    if @has_room_for(newcomer) { return :run(newcomer) }
+    ending = :out_of_budget
+  }
+
+  // A promotion is paid for by the effort that was held back for its place.
+  for rung in 1..@plan.rungs.size {
     invariant every below in 0..rung { not @has_allowed(below) }
 
-    has_place = rung > 0 and @entered[rung] < @rankings[rung - 1].top_size(@plan.top)
+    has_place = @entered[rung] < @rankings[rung - 1].top_size(@plan.top)
     prove has_place == @has_free_place(rung)
-    job = @first_due(rung, path => has_place or not path.needs_place()) else continue
-
-    // A promotion is paid for by the effort that was held back for its place.
-    if @paths[job.candidate].needs_place() or @has_room_for(job) { return :run(job) }
-    ending = :out_of_budget
-
-    // No other newcomer or retry on this rung would fit either, but a promotion may be behind it.
-    if has_place and @first_due(rung, path => path.needs_place()) is some(promotion) {
+    if has_place and @first_due(rung, path => path.crashes == 0) is some(promotion) {
       return :run(promotion)
     }
   }

@@ -111,9 +111,6 @@ internal fn Path.is_ready_for(self, rung: Size, retries: Int) -> Bool {
   @scores.size == rung and @running is none and @crashes <= retries
 }
 
-// Whether the candidate's next job would be a promotion, and not its first job or a retry.
-internal fn Path.needs_place(self) -> Bool { not @scores.is_empty() and @crashes == 0 }
-
 internal fn Path.start(edit self, job: Job) {
   require @running is none, job.rung == @scores.size, job.retry == @crashes
 
