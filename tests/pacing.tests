@@ -74,10 +74,15 @@ test "a retry needs no place, and goes past a better candidate that has none" {
   // Now 6 and 5 are the top, while 2 and 5 have the places.
   scheduler.score([6])
   for id in [2, 5] { scheduler.report_crash(scheduler.job_of(id)) }
-  expect scheduler.ask() == [(5, 1)] and scheduler.job_of(5).retry == 1
+  expect scheduler.ask() == [(5, 1), (2, 1)]
+  expect scheduler.job_of(5).retry == 1 and scheduler.job_of(2).retry == 1
+
+  scheduler.report_crash(scheduler.job_of(2))
+  expect scheduler.status(2) == :failed
 
   scheduler.score([5])
-  expect scheduler.next() == :done(:out_of_candidates)
+  expect scheduler.next() == :done(:out_of_candidates) and scheduler.spent == 15
+  expect scheduler.paths[6].trials.size == 1
 }
 
 test "a newcomer goes before a promotion" {
@@ -234,4 +239,72 @@ test "a retry goes before a better candidate's promotion" {
   scheduler.score([2, 3, 5])
   scheduler.report_crash(scheduler.job_of(4))
   expect scheduler.ask() == [(4, 1), (5, 1)]
+}
+
+// Of nine candidates, 2 is promoted early. It drops out of the top, and then crashes.
+fn overtaken_search(take plan: Plan) -> Scheduler<Int> {
+  var scheduler = search(9, plan)
+  expect scheduler.ask() == on_rung(0, down_from(8, 0).reversed())
+
+  scheduler.score([0, 1, 2])
+  expect scheduler.ask() == [(2, 1)]
+
+  scheduler.score([3, 4, 5, 6, 7, 8])
+  scheduler.report_crash(scheduler.job_of(2))
+  scheduler
+}
+
+test "a candidate that has taken a place keeps its retries once it's out of the top" {
+  var scheduler = overtaken_search(paced(1_000, [1, 3, 9], retries: 3))
+  expect scheduler.ask() == on_rung(1, [2, 8, 7]) and scheduler.job_of(2).retry == 1
+
+  scheduler.score([2, 8, 7])
+  expect scheduler.ask() == [(8, 2)]
+
+  scheduler.score([8])
+  expect scheduler.next() == :done(:out_of_candidates)
+  expect scheduler.scores_by_rung() == [9, 3, 1] and scheduler.spent == 23
+}
+
+test "without pacing, a retry waits while its candidate is out of the top" {
+  var scheduler = overtaken_search(Plan { ..paced(1_000, [1, 3, 9], retries: 3), paced: false })
+  expect scheduler.ask() == on_rung(1, [8, 7, 6])
+
+  scheduler.score([8, 7, 6])
+  expect scheduler.run_singly() == [(8, 2)] and scheduler.status(2) == :paused
+}
+
+test "a higher budget can pay for the retry of a candidate that's out of the top" {
+  var scheduler = overtaken_search(paced(21, [1, 3, 9], retries: 3))
+  expect scheduler.ask() == on_rung(1, [8, 7])
+
+  scheduler.score([8, 7])
+  for budget in [21, 22] {
+    scheduler.set_budget(budget)
+    expect scheduler.next() == :done(:out_of_budget) and scheduler.spent == 15
+    expect scheduler.status(2) == :paused
+  }
+
+  scheduler.set_budget(23)
+  expect scheduler.run_singly() == [(2, 1), (8, 2)]
+  expect scheduler.next() == :done(:out_of_candidates) and scheduler.spent == 23
+}
+
+test "retries go by their rungs, and then by their scores on the rung below" {
+  var scheduler = search(9, paced(100, [1, 3], retries: 3))
+  expect scheduler.ask().size == 9
+
+  scheduler.score([0, 1, 2, 3, 4, 5])
+  expect scheduler.ask() == on_rung(1, [5, 4])
+
+  scheduler.score([7, 8])
+  for id in [4, 5, 6] { scheduler.report_crash(scheduler.job_of(id)) }
+  expect scheduler.ask() == [(6, 0), (5, 1), (4, 1)]
+
+  scheduler.score([6, 5, 4])
+  expect scheduler.ask() == [(8, 1)]
+
+  scheduler.score([8])
+  expect scheduler.next() == :done(:out_of_candidates)
+  expect scheduler.scores_by_rung() == [9, 3] and scheduler.spent == 20
 }
