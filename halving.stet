@@ -320,6 +320,11 @@ pub fn Scheduler.next(edit self) -> Step {
     every rung in 1..@plan.rungs.size { not @has_free_place(rung) }
   }
 
+  // Nor does it run out of candidates while anyone who has crashed still has a retry left.
+  claim if result is :done(:out_of_candidates) and @plan.paced {
+    every path in @paths { path.crashes == 0 or path.crashes > @plan.retries }
+  }
+
   // A promotion is paid for by the effort that was held back, and none is left over at the end.
   claim if result is :run(job) and @plan.paced and job.rung > 0 and job.retry == 0 {
     @held_back() == (old self).held_back() - (job.to - job.from)

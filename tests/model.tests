@@ -40,6 +40,20 @@ fn Model.qualified(self, rung: Size) -> List<Size> {
   top
 }
 
+// Those who may be given this rung, best first. With pacing, so may anyone who has a place there.
+fn Model.eligible(self, rung: Size) -> List<Size> {
+  qualified = @qualified(rung)
+  if rung == 0 or not @plan.paced { return qualified }
+
+  @ranked(rung - 1)
+    .map(entry => entry.candidate)
+    .filter(id => qualified.has(id) or @has_had(id, rung))
+}
+
+fn Model.has_had(self, id: Size, rung: Size) -> Bool {
+  @log.any(row => row.job.candidate == id and row.job.rung == rung)
+}
+
 fn Model.start_of(self, rung: Size) -> Int {
   if rung > 0 and @plan.resumes { @plan.rungs[rung - 1] } else { 0 }
 }
@@ -94,7 +108,7 @@ fn Model.next(edit self) -> Step {
   upward = List.filled_by(@plan.rungs.size, rung => rung)
   var due = List<Job>()
   for rung in if @plan.paced { upward } else { upward.reversed() } {
-    for candidate in @qualified(rung) {
+    for candidate in @eligible(rung) {
       tries = @log.filter(row => row.job.candidate == candidate and row.job.rung == rung)
       if tries.size > @plan.retries { continue }
       if tries.any(row => row.used is none or row.score is not none) { continue }
@@ -433,7 +447,7 @@ test "the changing searches reach the cases that they're meant for" {
 
 // Whether a candidate in the top of the rung below was never promoted to this one.
 fn Model.has_left_out(self, rung: Size) -> Bool {
-  @qualified(rung).any(id => not @log.any(row => row.job.candidate == id and row.job.rung == rung))
+  @qualified(rung).any(id => not @has_had(id, rung))
 }
 
 test "the paced searches reach the cases that they're meant for" {
@@ -448,7 +462,7 @@ test "the paced searches reach the cases that they're meant for" {
   expect searches.any(model => model.plan.rungs.size > 1 and model.has_left_out(1))
 }
 
-test "with no crashes and whole costs, a paced search ends as forecast" (seed: u64) {
+test "a paced search ends as forecast, if any crashes are free and have a retry left" (seed: u64) {
   var rng = random.new(seed)
   plan = if each(false, true) { huge_plan(edit rng) } else { random_plan(edit rng) }
   count = rng.below(60)
@@ -456,10 +470,16 @@ test "with no crashes and whole costs, a paced search ends as forecast" (seed: u
   var scheduler = Scheduler<Int>.new(List.filled(count, 0), Plan { ..plan, paced: true })
   var running = List<Job>()
   is_changing = each(false, true)
+  has_crashes = each(false, true)
   loop {
     if is_changing and rng.chance(0.2) {
       budget = pick(edit rng, [rng.below(150), plan.budget, plan.budget / 2])
-      scheduler.set_budget(budget) catch :below_committed(least) { scheduler.set_budget(least) }
+
+      // A cut while a retry is waiting may give back the effort that it needs.
+      is_retry_waiting = scheduler.paths.any(path => path.crashes > 0 and path.running is none)
+      if budget >= scheduler.plan.budget or not is_retry_waiting {
+        scheduler.set_budget(budget) catch :below_committed(least) { scheduler.set_budget(least) }
+      }
     }
 
     if running.is_empty() or rng.chance(eagerness) {
@@ -469,7 +489,12 @@ test "with no crashes and whole costs, a paced search ends as forecast" (seed: u
         :done(_) => break
       }
     } else {
-      scheduler.report(running.swap_remove(rng.below(running.size)), pick(edit rng, plain_scores))
+      job = running.swap_remove(rng.below(running.size))
+      if has_crashes and job.retry < plan.retries and rng.chance(0.4) {
+        scheduler.report_crash(job, used: 0)
+      } else {
+        scheduler.report(job, pick(edit rng, plain_scores))
+      }
     }
   }
 
