@@ -20,8 +20,9 @@
    worker's reply make `Job.of` panic.
 7. A paced search never promotes more candidates from a rung than the top fraction of that rung's
    scores.
-8. With no crashes and whole costs, a paced search ends exactly as forecast for the budget that it
-   has at the end, whatever the scores and the order of the calls.
+8. With whole costs, a paced search ends exactly as forecast for the budget that it has at the end,
+   whatever the scores and the order of the calls. Crashes that use nothing and have a retry left
+   don't spoil that, unless the budget is lowered while a retry is waiting.
 9. Changing the budget loses nothing: every score, path and running job, and the rest of the plan,
    is as it was. A change that's refused changes nothing, and never panics.
 10. A search whose budget is changed before its first job runs exactly as one that was made with the
@@ -37,7 +38,7 @@
 - A crash doesn't count toward its rung's size. The candidate keeps its scores and its ranks on the
   rungs below, so its promotion isn't passed on, and it can be the leader even once it has failed.
 - A retry isn't a second promotion. It starts from the same effort as the job that crashed, and is
-  paid for again. Above rung 0, it's only given while the candidate is in the top of the rung below.
+  paid for again.
 - A report of more effort than the job's cost is refused, and the job stays open.
 - The effort used is only a charge. After `used: 4` on a job from 0 to 10, the next starts from 10.
 - A job is known by its fields alone, so another scheduler's is accepted if it matches a running
@@ -50,13 +51,15 @@
 Without pacing, which is the default:
 - Jobs on higher rungs go first. If the budget can't cover one, a cheaper job on a lower rung is
   given instead. No effort is held back.
-- A retry keeps its candidate's turn among the promotions to its rung.
+- A retry above rung 0 keeps its candidate's turn among the promotions, and waits while the
+  candidate is out of the top of the rung below.
 - A candidate that was early and lucky keeps its promotion, so more than the top fraction of a rung
   may have been promoted by the end.
 
 With pacing:
 - A rung above 0 has as many places as the top fraction of the scores so far on the rung below. A
-  promotion takes one for good, even if it crashes. A retry needs no new place.
+  promotion takes one for good, even if it crashes. Its retries need no new place, and no rank in
+  the top.
 - The effort held back is the cost of the promotions still to be handed out, supposing that every
   running job gives a score, that every place, present or still to open, is filled and gives a
   score, and that nobody else starts or is retried. It still counts as available.

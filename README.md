@@ -75,7 +75,8 @@ fn main() {
 
 - **Places.** A rung above 0 has as many places as the top fraction of the scores so far on the rung
   below, rounded down. A promotion needs a free place as well as a rank in the top, and takes it for
-  good, even if it crashes. A retry needs no new place. Nobody waits for a rung to be complete.
+  good, even if it crashes. Its retries need no new place, and are still given if the candidate has
+  dropped out of the top. Nobody waits for a rung to be complete.
 - **Effort held back.** Suppose that every running job gives a score, that every free place, present
   or still to open, is filled and gives a score, and that nobody else starts or is retried.
   `held_back()` is the cost of those promotions still to be handed out. It isn't spent or reserved,
@@ -180,16 +181,16 @@ above 0 and at most 1, and neither `budget` nor `retries` is negative. Otherwise
 of those faults that it has.
 
 A candidate is *due* a job on its next rung if it isn't running, finished or failed, and, above rung
-0, it's in the top fraction of the rung below. So a retry has to wait while its candidate is out of
-the top, and may never come.
+0, it's in the top fraction of the rung below or, in a paced search, already has its place. So
+without pacing, a retry has to wait while its candidate is out of the top, and may never come.
 
 For every accepted plan, and any order of calls:
 
 - Effort spent plus effort reserved never exceeds the budget, and `available()` is the rest. A job
   reserves the cost that the plan gives it, and when it ends it's charged once, for no more than
   that.
-- A job above rung 0 only goes to a candidate that's in the top fraction of the rung below at that
-  moment, ranked among that rung's scores alone.
+- A promotion only goes to a candidate that's in the top fraction of the rung below at that moment,
+  ranked among that rung's scores alone. Without pacing, so does a retry above rung 0.
 - A candidate climbs one rung at a time, runs one job at a time, and is never given a rung again
   except as a retry that the plan allows after a crash.
 - A candidate gets at most `rungs.size * (1 + retries)` jobs, so a search ends if you keep asking

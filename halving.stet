@@ -279,8 +279,9 @@ pub fn Scheduler.next(edit self) -> Step {
     earlier.size == job.retry <= @plan.retries and earlier.all(trial => trial.outcome is :crashed)
   }
 
-  // A candidate is only promoted, or retried above rung 0, while it's in the top of the rung below.
-  claim if result is :run(job) and job.rung > 0 {
+  // A candidate is only promoted while it's in the top of the rung below. Without pacing, it's only
+  // retried then too.
+  claim if result is :run(job) and job.rung > 0 and (job.retry == 0 or not @plan.paced) {
     (old self).is_in_top(job.candidate, job.rung - 1)
   }
 
@@ -390,7 +391,7 @@ fn Scheduler.choose(self) -> Step {
 
   var ending = Ending.out_of_candidates
   for rung in reverse 0..@plan.rungs.size {
-    job = @first_due(rung, _ => true) else continue
+    job = @first_due(rung, :either) else continue
     if job.cost() <= @available() { return :run(job) }
     ending = :out_of_budget
   }
@@ -422,12 +423,12 @@ fn Scheduler.choose_paced(self) -> Step {
   var ending = Ending.out_of_candidates
   for rung in 0..@plan.rungs.size {
     // If this retry doesn't fit, nor would any other on its rung.
-    retry = @first_due(rung, path => path.crashes > 0) else continue
+    retry = @first_due(rung, :retry) else continue
     if @has_room_for(retry) { return :run(retry) }
     ending = :out_of_budget
   }
 
-  if @first_due(0, path => path.crashes == 0) is some(newcomer) {
+  if @first_due(0, :first_try) is some(newcomer) {
     if @has_room_for(newcomer) { return :run(newcomer) }
     ending = :out_of_budget
   }
@@ -438,9 +439,7 @@ fn Scheduler.choose_paced(self) -> Step {
 
     has_place = @entered[rung] < @rankings[rung - 1].top_size(@plan.top)
     prove has_place == @has_free_place(rung)
-    if has_place and @first_due(rung, path => path.crashes == 0) is some(promotion) {
-      return :run(promotion)
-    }
+    if has_place and @first_due(rung, :first_try) is some(promotion) { return :run(promotion) }
   }
 
   if @reserved > 0 { :wait } else { :done(ending) }
@@ -460,33 +459,45 @@ fn Scheduler.has_room_for(self, job: Job) -> Bool {
   left >= 0 and pacing.cost_to_fill(@plan, @entered, live, left) is not none
 }
 
-// The job of the candidate that has the best right to this rung, of those whose paths pass the
-// test. A retry gets no special treatment, so a candidate that has dropped out of the top since it
-// crashed has to wait.
-fn Scheduler.first_due(self, rung: Size, passes: pure fn(Path) -> Bool) -> Job? {
+// A paced search looks for retries and first tries separately, and any other takes them together.
+type Wanted = retry | first_try | either
+
+fn Wanted.covers(self, path: Path) -> Bool {
+  match self {
+    :retry => path.crashes > 0
+    :first_try => path.crashes == 0
+    :either => true
+  }
+}
+
+// The job of the candidate that has the best right to this rung, of those that are due the kind of
+// job that's wanted.
+fn Scheduler.first_due(self, rung: Size, wanted: Wanted) -> Job? {
   require rung < @rankings.size
+  proved require @plan.paced == (wanted is not :either)
   claim if result is some(job) {
     job.rung == rung
       and @is_job_of(job)
       and @is_due(job.candidate, rung)
-      and passes(@paths[job.candidate])
+      and wanted.covers(@paths[job.candidate])
   }
 
   claim every id, path in @paths {
-    if @is_due(id, rung) and passes(path) {
+    if @is_due(id, rung) and wanted.covers(path) {
       result is some(job) and (job.candidate == id or @goes_before(job.candidate, id, rung))
     }
   }
 
   candidate = if rung == 0 {
-    try @paths.find_where(path => path.is_ready_for(0, @plan.retries) and passes(path))
+    try @paths.find_where(path => path.is_ready_for(0, @plan.retries) and wanted.covers(path))
   } else {
+    // A paced retry already has its place, so it needs no rank in the top.
     below = @rankings[rung - 1]
-    top = below.entries[..below.top_size(@plan.top)]
+    eligible = if wanted is :retry { below.entries.size } else { below.top_size(@plan.top) }
     proof positions_are_ranks(below, @paths, rung - 1)
-    try top.first_where(entry => {
+    try below.entries[..eligible].first_where(entry => {
       path = @paths[entry.candidate]
-      path.is_ready_for(rung, @plan.retries) and passes(path)
+      path.is_ready_for(rung, @plan.retries) and wanted.covers(path)
     })?.candidate
   }
 
@@ -912,7 +923,7 @@ spec fn Scheduler.is_due(self, id: Int, rung: Int) -> Bool {
   path.running is none
     and path.scores.size == rung
     and path.crashes <= @plan.retries
-    and (rung == 0 or @is_in_top(id, rung - 1))
+    and (rung == 0 or @is_in_top(id, rung - 1) or (@plan.paced and is_retry(path)))
 }
 
 // Whether the candidate and those ahead of it make up no more than the top fraction of the rung.
