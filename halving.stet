@@ -81,6 +81,9 @@ pub type Scheduler<Candidate: Owned> {
   // How many of those have a score there, or a job that may still give one.
   live: List<Int>,
 
+  // How many of the others are waiting for a retry, so that `next` only looks where there is one.
+  retries_waiting: List<Int>,
+
   // The effort that has been charged for jobs that have ended.
   pub readonly spent: Int = 0,
 
@@ -101,6 +104,10 @@ pub type Scheduler<Candidate: Owned> {
 
   // The counts for each rung are those of the candidates' paths.
   claim @entered.size == @live.size == @plan.rungs.size and are_counts_of(@entered, @live, @paths)
+  claim @retries_waiting.size == @plan.rungs.size
+  claim every rung, count in @retries_waiting {
+    count == count_awaiting_retry(@paths, rung, @plan.retries)
+  }
 
   // With pacing, no more are promoted from a rung than the top fraction of its scores.
   claim if @plan.paced { are_within_places(@plan, @paths) }
@@ -198,6 +205,7 @@ pub fn Scheduler.new(take candidates: List<Candidate>, take plan: Plan) -> Sched
     rankings: List.filled(plan.rungs.size, Ranking(plan.goal)),
     entered: List.filled(plan.rungs.size, 0),
     live: List.filled(plan.rungs.size, 0),
+    retries_waiting: List.filled(plan.rungs.size, 0),
     plan,
     candidates,
   }
@@ -367,7 +375,7 @@ pub fn Scheduler.next(edit self) -> Step {
     proof pacing.extra_job_adds_its_price(@plan, @live, job.rung, @plan.rungs.size)
     @reserved += job.cost()
     @live[job.rung] += 1
-    if job.retry == 0 { @entered[job.rung] += 1 }
+    if job.retry == 0 { @entered[job.rung] += 1 } else { @retries_waiting[job.rung] -= 1 }
   }
 
   step
@@ -422,6 +430,8 @@ fn Scheduler.choose_paced(self) -> Step {
 
   var ending = Ending.out_of_candidates
   for rung in 0..@plan.rungs.size {
+    if @retries_waiting[rung] == 0 { continue }
+
     // If this retry doesn't fit, nor would any other on its rung.
     retry = @first_due(rung, :retry) else continue
     if @has_room_for(retry) { return :run(retry) }
@@ -571,6 +581,7 @@ fn Scheduler.settle(edit self, trial: Trial) fails ReportError {
     )
   } else {
     @live[job.rung] -= 1
+    if job.retry < @plan.retries { @retries_waiting[job.rung] += 1 }
   }
 
   proof other_rankings_stand(before.rankings, before.paths, job.candidate, @paths[job.candidate])
@@ -861,6 +872,10 @@ spec fn is_promotion(path: Path) -> Bool { path.scores.size > 0 and path.crashes
 // Whether the candidate's next job would replace one that crashed.
 spec fn is_retry(path: Path) -> Bool { path.crashes > 0 }
 
+spec fn awaits_retry(path: Path, retries: Int) -> Bool {
+  path.running is none and 0 < path.crashes <= retries
+}
+
 // Whether the candidate has a score on this rung, or is running there.
 spec fn is_live(path: Path, rung: Int) -> Bool {
   path.scores.size > rung or (path.scores.size == rung and path.running is not none)
@@ -874,6 +889,10 @@ spec fn has_entered(path: Path, rung: Int) -> Bool {
 spec fn count_live(all: [Path], rung: Int) -> Int { all.count(path => is_live(path, rung)) }
 
 spec fn count_entered(all: [Path], rung: Int) -> Int { all.count(path => has_entered(path, rung)) }
+
+spec fn count_awaiting_retry(all: [Path], rung: Int, retries: Int) -> Int {
+  all.count(path => path.scores.size == rung and awaits_retry(path, retries))
+}
 
 spec fn are_counts_of(entered: [Int], live: [Int], all: [Path]) -> Bool {
   (every rung, count in entered { count == count_entered(all, rung) })

@@ -1,5 +1,5 @@
-// Runs a paced search of 10,000 candidates, or as many as the argument says, with 64 jobs out at a
-// time. The budget can't cover them all, and nothing crashes, so it must end as forecast.
+// Runs paced searches of 10,000 candidates, or as many as the argument says, with 64 jobs out at a
+// time. The budget can't cover them all, and any crash is free, so each must end as forecast.
 
 import halving { Job, Plan, Scheduler }
 import random
@@ -7,6 +7,12 @@ import random
 fn main() {
   count = Env.args().first()?.to_int() else 10_000
   plan = Plan { budget: 3 * count, rungs: [1, 3, 9, 27, 81], goal: :highest, paced: true }
+  run(count, plan)
+  run(count, Plan { ..plan, retries: 3 })
+}
+
+// One job in five crashes, of those that have a retry left.
+fn run(count: Int, plan: Plan) {
   var rng = random.new(1)
   var scheduler = Scheduler<F64>.new(List.filled_by(count, _ => rng.float()), plan)
   var running = List<Job>()
@@ -16,7 +22,11 @@ fn main() {
     if running.is_empty() { break }
 
     job = running.swap_remove(rng.below(running.size))
-    scheduler.report(job, scheduler.candidate(job.candidate))
+    if job.retry < plan.retries and rng.chance(0.2) {
+      scheduler.report_crash(job, used: 0)
+    } else {
+      scheduler.report(job, scheduler.candidate(job.candidate))
+    }
   }
 
   expected = halving.forecast(plan, count)
