@@ -8,7 +8,7 @@ pub module
 
 must only panic explicitly
 
-part proofs/counts, proofs/endings, proofs/rankings, proofs/standings
+part proofs/counts, proofs/endings, proofs/rankings, proofs/retries, proofs/standings
 
 import ./pacing
 import ./path as paths
@@ -363,6 +363,7 @@ pub fn Scheduler.next(edit self) -> Step {
   spec before = self
   step = if @plan.paced { @choose_paced() } else { @choose() }
   proof if @plan.paced and step is not :run(_) { places_are_filled(self) }
+  proof if @plan.paced and step is :done(:out_of_candidates) { no_retry_is_left(self) }
   proof if @plan.paced and step is :done(_) and is_smooth(@paths) {
     smooth_ending_is_forecast(self)
   }
@@ -384,6 +385,7 @@ pub fn Scheduler.next(edit self) -> Step {
 // Higher rungs come first, so the best candidates don't queue behind new ones. If the budget can't
 // cover a rung's job, a cheaper one on a lower rung may still fit.
 fn Scheduler.choose(self) -> Step {
+  proved require not @plan.paced
   claim if result is :run(job) {
     @is_job_of(job) and @is_first_due(job.candidate, job.rung) and job.cost() <= @available()
   }
@@ -430,6 +432,10 @@ fn Scheduler.choose_paced(self) -> Step {
 
   var ending = Ending.out_of_candidates
   for rung in 0..@plan.rungs.size {
+    invariant every below in 0..rung { not @has_allowed_retry(below) }
+    invariant (ending is :out_of_budget) == any below in 0..rung { @has_retry(below) }
+
+    proof waiting_retries_are_due(self, rung)
     if @retries_waiting[rung] == 0 { continue }
 
     // If this retry doesn't fit, nor would any other on its rung.
@@ -828,6 +834,10 @@ spec fn Scheduler.is_first_allowed(self, id: Int, rung: Int) -> Bool {
       }
     }
   }
+}
+
+spec fn Scheduler.has_retry(self, rung: Int) -> Bool {
+  any id, path in @paths { @is_due(id, rung) and is_retry(path) }
 }
 
 spec fn Scheduler.has_newcomer_or_retry(self, rung: Int) -> Bool {
