@@ -112,7 +112,7 @@ pub type Scheduler<Candidate: Owned> {
   // With pacing, no more are promoted from a rung than the top fraction of its scores.
   claim if @plan.paced { are_within_places(@plan, @paths) }
 
-  // With no crashes and whole costs, those counts account for all the effort.
+  // With free crashes and whole costs, those counts account for all the effort.
   claim if is_smooth(@paths) {
     @spent + @reserved == pacing.effort_of(@plan, @live, @plan.rungs.size)
   }
@@ -126,6 +126,11 @@ pub type Scheduler<Candidate: Owned> {
   claim every id, path in @paths {
     (if path.running is some(job) { job.candidate == id })
       and every trial in path.trials { trial.job.candidate == id }
+  }
+
+  // A running job has its rung's cost.
+  claim every path in @paths {
+    if path.running is some(job) { job.to - job.from == @plan.price(job.rung) }
   }
 
   // Nobody goes beyond the last rung.
@@ -198,8 +203,11 @@ pub fn Scheduler.new(take candidates: List<Candidate>, take plan: Plan) -> Sched
     every path in result.paths { path.trials.is_empty() and path.scores.is_empty() }
   }
 
+  claim if succeeds and (old plan).paced { result.is_on_course() }
+
   plan.validate()
   proof pacing.nothing_is_owed_at_first(plan, plan.rungs.size)
+  proof pacing.nobody_costs_nothing(plan, plan.rungs.size)
   Scheduler {
     paths: List.filled(candidates.size, Path.new()),
     rankings: List.filled(plan.rungs.size, Ranking(plan.goal)),
@@ -256,11 +264,18 @@ pub fn Scheduler.set_budget(edit self, budget: Int) fails BudgetError {
   claim @spent == old @spent and @reserved == old @reserved
   claim @held_back() == (old self).held_back()
 
+  // Only a cut while a retry is waiting can spoil the forecast.
+  spec has_retry_waiting = any path in old @paths { awaits_retry(path, old @plan.retries) }
+  claim if (old self).is_on_course() and (budget >= old @plan.budget or not has_retry_waiting) {
+    @is_on_course()
+  }
+
   if budget < 0 { fail :negative_budget }
   committed = @spent + @reserved + @held_back()
   if budget < committed { fail :below_committed(committed) }
 
   proof pacing.budget_changes_no_cost(@plan, budget, @entered, @live, @plan.rungs.size)
+  proof if @is_on_course() and not has_retry_waiting { starters_are_paid_for(self) }
   @plan.budget = budget
 }
 
@@ -355,20 +370,28 @@ pub fn Scheduler.next(edit self) -> Step {
       == any rung in 0..@plan.rungs.size { (old self).has_newcomer_or_retry(rung) }
   }
 
-  // With no crashes and whole costs, a paced search ends as forecast.
-  claim if result is :done(_) and @plan.paced and is_smooth(@paths) {
+  // With whole costs, a paced search ends as forecast if any crashes were free and were made good.
+  claim if result is :done(_) and @plan.paced and is_smooth(@paths) and have_recovered(@paths) {
     @is_as_forecast(forecast(@plan, @paths.size))
+  }
+
+  // One that's on course stays on it, and does end that way.
+  claim if (old self).is_on_course() { @is_on_course() }
+  claim if result is :done(_) and @is_on_course() {
+    have_recovered(@paths) and @is_as_forecast(forecast(@plan, @paths.size))
   }
 
   spec before = self
   step = if @plan.paced { @choose_paced() } else { @choose() }
   proof if @plan.paced and step is not :run(_) { places_are_filled(self) }
   proof if @plan.paced and step is :done(:out_of_candidates) { no_retry_is_left(self) }
-  proof if @plan.paced and step is :done(_) and is_smooth(@paths) {
+  proof if @is_on_course() { retries_fit_on_course(self) }
+  proof if @plan.paced and step is :done(_) and is_smooth(@paths) and have_recovered(@paths) {
     smooth_ending_is_forecast(self)
   }
 
   if step is :run(job) {
+    proof if @is_on_course() and job.rung == 0 and job.retry == 0 { newcomer_is_paid_for(self) }
     proof paths.next_rung_has_only_crashes(@paths[job.candidate], job.rung)
     @paths[job.candidate].start(job)
     proof other_rankings_stand(@rankings, old @paths, job.candidate, @paths[job.candidate])
@@ -534,6 +557,7 @@ pub fn Scheduler.report(edit self, job: Job, score: F64, used: Int? = none) fail
   claim if fails { identical(self, old self) }
   claim if succeeds { @has_ended(old self, job, :scored(score), used) }
   claim @held_back() == (old self).held_back()
+  claim if (old self).is_on_course() and (used is none or used == job.cost()) { @is_on_course() }
 
   // The error names something that really is wrong, and a NaN comes before any other fault.
   claim (fails :not_a_number) == score.is_nan()
@@ -556,6 +580,9 @@ pub fn Scheduler.report_crash(edit self, job: Job, used: Int? = none) fails Repo
     if @is_running(job) { fails :bad_effort } else { fails :not_running }
   }
 
+  // A crash that uses nothing and has a retry left doesn't spoil the forecast.
+  claim if (old self).is_on_course() and used == 0 and job.retry < @plan.retries { @is_on_course() }
+
   @settle(Trial { job, outcome: :crashed, used: used else job.cost() })
 }
 
@@ -566,9 +593,7 @@ fn Scheduler.settle(edit self, trial: Trial) fails ReportError {
 
   spec before = self
   @paths[job.candidate].finish(trial)
-  prove if is_smooth(@paths) {
-    is_smooth(before.paths) and trial.outcome is :scored(_) and trial.used == job.cost()
-  } by {
+  prove if is_smooth(@paths) { is_smooth(before.paths) and is_smooth_trial(trial) } by {
     last_trial_was_smooth(before.paths, job.candidate, @paths[job.candidate], trial)
   }
 
@@ -587,6 +612,8 @@ fn Scheduler.settle(edit self, trial: Trial) fails ReportError {
     )
   } else {
     @live[job.rung] -= 1
+    proof pacing.extra_job_adds_its_price(@plan, @live, job.rung, @plan.rungs.size)
+    prove @live.with_item_at(job.rung, @live[job.rung] + 1) == before.live
     if job.retry < @plan.retries { @retries_waiting[job.rung] += 1 }
   }
 
@@ -867,13 +894,29 @@ spec fn Scheduler.is_as_forecast(self, expected: Forecast) -> Bool {
     and every rung, scores in expected.scores { scores == count_scored(@paths, rung) }
 }
 
-// Whether nothing has crashed, and every job that has ended used its whole cost.
+// Whether a paced search can still end as forecast. It's smooth, nobody has failed, and the budget
+// covers the whole search of those who have started, with any retries that are waiting.
+spec fn Scheduler.is_on_course(self) -> Bool {
+  @plan.paced
+    and is_smooth(@paths)
+    and (every path in @paths { path.crashes <= @plan.retries })
+    and pacing.effort_from(@plan, @entered[0], @plan.rungs.size) <= @plan.budget
+}
+
+// Whether every crash was free, and every job that gave a score used its whole cost.
 spec fn is_smooth(all: [Path]) -> Bool {
   every path in all {
-    every trial in path.trials {
-      trial.outcome is :scored(_) and trial.used == trial.job.to - trial.job.from
-    }
+    every trial in path.trials { is_smooth_trial(trial) }
   }
+}
+
+spec fn is_smooth_trial(trial: Trial) -> Bool {
+  trial.used == if trial.outcome is :crashed { 0 } else { trial.job.to - trial.job.from }
+}
+
+// Whether everyone who has crashed has given a score since.
+spec fn have_recovered(all: [Path]) -> Bool {
+  every path in all { path.crashes == 0 }
 }
 
 // Whether the candidate's next job would be its first on a rung above 0.

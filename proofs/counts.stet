@@ -118,9 +118,7 @@ proof fn job_leaves_counts(
 proof fn last_trial_was_smooth(all: [Path], id: Int, path: Path, trial: Trial) {
   require 0 <= id < all.size, identical(path.trials, all[id].trials + [trial])
   require is_smooth(all.with_item_at(id, path))
-  claim is_smooth(all)
-    and trial.outcome is :scored(_)
-    and trial.used == trial.job.to - trial.job.from
+  claim is_smooth(all) and is_smooth_trial(trial)
 }
 
 // Until its first job, a search has only its plan and its candidates to tell it from any other.

@@ -71,11 +71,11 @@ proof fn places_are_filled<Candidate: Owned>(scheduler: Scheduler<Candidate>) {
   }
 }
 
-// With no crashes and nothing running, everyone who has entered a rung has a score there.
+// With every crash made good and nothing running, everyone who has entered a rung has a score
+// there.
 proof fn entrants_have_scored(all: [Path], rung: Int) {
-  require is_smooth(all), every path in all { path.running is none }
+  require have_recovered(all), every path in all { path.running is none }
   claim count_scored(all, rung) == count_live(all, rung) == count_entered(all, rung)
-  claim every path in all { path.crashes == 0 }
 }
 
 // The search started as many as would fit, and only one number of starters does that.
@@ -84,7 +84,7 @@ proof fn smooth_ending_is_forecast<Candidate: Owned>(scheduler: Scheduler<Candid
   spec all = scheduler.paths
   spec rungs = plan.rungs.size
 
-  require plan.paced, scheduler.reserved == 0, is_smooth(all)
+  require plan.paced, scheduler.reserved == 0, is_smooth(all), have_recovered(all)
   require every rung in 0..rungs { not scheduler.has_allowed(rung) }
 
   claim every expected: Forecast {

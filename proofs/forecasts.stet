@@ -2,7 +2,7 @@
 
 part of pacing
 
-proof fn nobody_costs_nothing(plan: Plan, rungs: Int) {
+pub proof fn nobody_costs_nothing(plan: Plan, rungs: Int) {
   require plan.is_valid(), rungs >= 0
   claim effort_from(plan, 0, rungs) == 0
   claim every rung in 0..=rungs { scores_from(plan, 0, rung) == 0 }
@@ -47,4 +47,26 @@ pub proof fn owed_completes_the_search(plan: Plan, entered: [Int], live: [Int], 
     == effort_from(plan, live[0], rungs)
 
   if rungs > 1 { owed_completes_the_search(plan, entered, live, rungs - 1) }
+}
+
+proof fn fewer_jobs_cost_less(plan: Plan, fewer: [Int], more: [Int], rungs: Int) {
+  require plan.is_valid(), fewer.size == more.size, 0 <= rungs <= more.size == plan.rungs.size
+  require every rung, count in fewer { count <= more[rung] }
+  claim effort_of(plan, fewer, rungs) <= effort_of(plan, more, rungs)
+
+  if rungs > 0 { fewer_jobs_cost_less(plan, fewer, more, rungs - 1) }
+}
+
+// While places are empty after crashes, those jobs make up no more than a whole search.
+pub proof fn owed_is_within_the_search(plan: Plan, entered: [Int], live: [Int]) {
+  spec rungs = plan.rungs.size
+
+  require is_sound(plan, entered, live), live[0] <= entered[0]
+
+  claim effort_of(plan, live, rungs) + owed(plan, entered, live, rungs)
+    <= effort_from(plan, entered[0], rungs)
+
+  fewer_jobs_cost_less(plan, live, entered, rungs)
+  fewer_live_owe_less(plan, entered, live, entered, rungs)
+  owed_completes_the_search(plan, entered, entered, rungs)
 }

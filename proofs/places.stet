@@ -88,7 +88,7 @@ pub proof fn full_rungs_owe_nothing(plan: Plan, entered: [Int], live: [Int], run
   if rungs > 1 { full_rungs_owe_nothing(plan, entered, live, rungs - 1) }
 }
 
-// Neither the jobs so far nor those that are owed cost any more or less under another budget.
+// The jobs so far, those that are owed and the whole search cost the same under another budget.
 pub proof fn budget_changes_no_cost(
   plan: Plan,
   budget: Int,
@@ -96,12 +96,14 @@ pub proof fn budget_changes_no_cost(
   live: [Int],
   rungs: Int,
 ) {
-  require rungs >= 0
+  require rungs >= 0, entered.size > 0
 
   spec changed = Plan { ..plan, budget }
   claim expected_on(changed, entered, live, rungs) == expected_on(plan, entered, live, rungs)
   claim owed(changed, entered, live, rungs) == owed(plan, entered, live, rungs)
   claim effort_of(changed, live, rungs) == effort_of(plan, live, rungs)
+  claim scores_from(changed, entered[0], rungs) == scores_from(plan, entered[0], rungs)
+  claim effort_from(changed, entered[0], rungs) == effort_from(plan, entered[0], rungs)
 
   if rungs > 0 {
     budget_changes_no_cost(plan, budget, entered, live, rungs - 1)
