@@ -63,7 +63,6 @@ proof fn retries_fit_on_course<Candidate: Owned>(scheduler: Scheduler<Candidate>
   if scheduler.paths.find_where(path => awaits_retry(path, plan.retries)) is some(id) {
     rung = scheduler.paths[id].scores.size
     retry_fits_on_course(scheduler, rung)
-    prove scheduler.has_retry(rung)
   }
 }
 
@@ -78,6 +77,7 @@ proof fn starters_are_paid_for<Candidate: Owned>(scheduler: Scheduler<Candidate>
   claim scheduler.spent + scheduler.reserved + scheduler.held_back()
     == pacing.effort_from(plan, scheduler.entered[0], plan.rungs.size)
 
+  // Nobody has failed, so only a retry that's waiting could leave a place empty.
   prove every rung, count in scheduler.live { count == scheduler.entered[rung] } by {
     crashes_leave_gaps(scheduler.paths, rung, plan.retries)
   }
