@@ -127,10 +127,30 @@ fn main() {
   and one that's out of candidates stays ended.
 - **Lowering it.** The budget has to cover the effort that's already spent, reserved and held back.
   Less fails with `:below_committed(least)`, where `least` is that sum. To give back all that you
-  can, set the budget to `least`. A negative budget fails with `:negative_budget`. Both are a
-  `BudgetError`, and change nothing.
+  can, set the budget to `least`. That leaves nothing for a retry that's waiting. A negative budget
+  fails with `:negative_budget`. Both are a `BudgetError`, and change nothing.
 - **Promotions stand.** A paced search that's given more late keeps its earlier places for those
   who took them. So it may promote different candidates from one that had it all from the start.
+
+## Limits
+
+**One crash can cost the last rung.** A crash gives no score, and a rung with one score fewer may
+promote one fewer. Take 81 candidates, with rungs 1, 3, 9, 27, 81 and the best supplied first. If
+the first job crashes, the rungs get 80, 26, 8, 2 and 0 scores, and not 81, 27, 9, 3 and 1.
+
+- **With no retries, that can happen on any budget, paced or not.** To guard against it, allow
+  `retries`, or supply more candidates than the last rung needs.
+- **On a tight budget, it can happen even with retries,** since a plan keeps no margin for crashes.
+  Raise the budget with `set_budget` to pay for what they used, even after the search has ended.
+  Paced, with retries, the search above needs 297, or 298 if that first crash uses its whole cost.
+- **Say so if a crash cost nothing,** as when a worker fails to start, by reporting it with
+  `used: 0`. If it has a retry left, a paced search still ends as forecast, unless you lower the
+  budget while that retry is waiting.
+
+**A search can't be saved.** It lives in memory, and can't be rebuilt from its trials or standings.
+To survive a restart, keep a log of every call, including each `next` and `set_budget` and any edit
+of a candidate. Replaying it in order, on a new scheduler with the original candidates and plan,
+restores the search.
 
 ## The plan
 
@@ -201,7 +221,8 @@ For every accepted plan, and any order of calls:
   higher one, whatever else is running, and nothing is held back.
 - `next` only says to wait while a job is running, and only ends when none is.
 - Of the candidates that are due on a rung, the best on the rung below goes first, or on rung 0 the
-  lowest id. A paced search passes over any whose job its rules don't allow.
+  lowest id. A paced search takes retries in that order and then the rest, and passes over any whose
+  job its rules don't allow.
 - A report is refused exactly when its job isn't running, its `used` is out of range or its score is
   NaN. The error names a fault that it has, and nothing changes. Any other report is added to its
   candidate's path, and no other path changes.
@@ -237,11 +258,16 @@ And for a paced search:
   just that job's cost, a score leaves it as it was, a crash never raises it, and it's 0 at the end.
 - No more candidates are promoted from a rung than the top fraction of that rung's scores, and
   `next` never waits or ends while a place is free.
-- `next` hands out a job exactly when one is due and the rules of pacing allow it, on the lowest
-  rung that has one. When it ends, it gives the reason that those rules do.
+- `next` hands out a job exactly when one is due and the rules of pacing allow it. It never hands
+  out a newcomer or a promotion while a retry is allowed. It takes the lowest rung that allows a
+  retry, or else the lowest that allows any job.
+- When it ends, it gives the reason that those rules do. It's never out of candidates while someone
+  who has crashed on their next rung still has a retry left.
 - With no crashes and whole costs, it ends with exactly the scores on each rung and the effort that
   `forecast` gives for its plan, with the budget that it has at the end, whatever the scores and the
   order of the calls.
+- So it does after any number of crashes that use nothing and have a retry left, unless the budget
+  is lowered while a retry is waiting.
 - `forecast` refuses just the plans that `new` does, with an error that names a fault. For 0 or more
   candidates it always returns, without a panic.
 
@@ -253,16 +279,16 @@ The proofs take your scores and your `used` on trust. The budget only counts the
 charged, so it's up to you to stop a trial at `job.to`, or when you give up on it.
 
 They don't promise that anyone reaches the last rung, or that the best candidate leads in the end.
-A forecast allows for no crashes, and on a tight budget even one can leave the last rung empty.
+A forecast keeps no margin for a crash that uses effort or has no retry left (see "Limits").
 
 **Checked at run time:** that an id is known, that a forecast's number of candidates isn't negative,
 and that a `Job` which you build with braces is one that `Job.of` would give. Each panics otherwise.
 
 **Only tested:** the defaults of `top`, `resumes`, `retries`, `paced` and `used`, that an unknown id
 or a negative number of candidates does panic, that a forecast is quick and ignores `paced`, that a
-job survives JSON, and the errors' texts. The demo's workers are tested by simulation, also while
-the budget changes, and scripts run a search of 10,000 candidates. Both are done with pacing and
-without.
+job survives JSON, that replaying a log restores a search, and the errors' texts. The demo's workers
+are tested by simulation, also while the budget changes, and scripts run a search of 10,000
+candidates. Both are done with pacing and without.
 
 Random searches, paced and not, are also played against a slow model that shares no logic with the
 scheduler. They include ties, infinite scores, efforts and budgets up to the largest `Int`,

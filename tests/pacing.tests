@@ -1,6 +1,6 @@
 // Paced searches, in which each candidate's score is its id.
 
-import halving { Job, Leader, Plan, Scheduler, forecast }
+import halving { Ending, Job, Leader, Plan, Scheduler, forecast }
 
 fn paced(budget: Int, take rungs: List<Int>, retries: Int = 0) -> Plan {
   Plan { budget, rungs, goal: :highest, retries, paced: true }
@@ -239,6 +239,62 @@ test "a retry goes before a better candidate's promotion" {
   scheduler.score([2, 3, 5])
   scheduler.report_crash(scheduler.job_of(4))
   expect scheduler.ask() == [(4, 1), (5, 1)]
+}
+
+test "a retry that doesn't fit doesn't hold up a cheaper one on a higher rung" {
+  var scheduler = search(4, paced(13, [3, 4], retries: 1))
+  _ = scheduler.ask()
+  scheduler.score([0, 1, 2])
+  expect scheduler.ask() == [(2, 1)]
+
+  scheduler.report_crash(scheduler.job_of(3))
+  scheduler.report_crash(scheduler.job_of(2), used: 0)
+  expect scheduler.ask() == [(2, 1)]
+
+  scheduler.score([2])
+  expect scheduler.next() == :done(:out_of_budget) and scheduler.status(3) == :waiting
+}
+
+test "a cut while a retry is waiting can give back the effort that it needs" {
+  var scheduler = search(300, paced(400, five_rungs, retries: 3))
+  scheduler.report_crash(scheduler.run_up_to(4), used: 0)
+  scheduler.set_budget(346)
+  expect scheduler.next() == :done(:out_of_budget)
+  expect scheduler.scores_by_rung() == [118, 39, 13, 4, 0]
+}
+
+// A whole search on an ample budget, whose first job crashes. Here each score is 80 minus the id.
+fn crash_the_best(count: Size, retries: Int, is_paced: Bool) -> Scheduler<Int> {
+  var scheduler = search(count, Plan { ..paced(100_000, five_rungs, retries), paced: is_paced })
+  scheduler.report_crash(scheduler.run_up_to(0))
+  while scheduler.next() is :run(job) { scheduler.report(job, F64(80 - job.candidate)) }
+  expect scheduler.next() == :done(:out_of_candidates)
+  scheduler
+}
+
+test "with no retries, one crash can cost the last rung on any budget, paced or not" {
+  scheduler = crash_the_best(81, retries: 0, is_paced: each(false, true))
+  expect scheduler.scores_by_rung() == [80, 26, 8, 2, 0] and scheduler.spent == 217
+}
+
+test "a retry guards against that, and so does another candidate" {
+  (count, retries) = each((81, 1), (82, 0))
+  scheduler = crash_the_best(count, retries, is_paced: each(false, true))
+  expect scheduler.scores_by_rung() == [81, 27, 9, 3, 1] and scheduler.spent == 298
+}
+
+test "a tight budget can be raised to pay for what a crash used" {
+  var scheduler = search(each(81, 300), paced(297, five_rungs, retries: 3))
+  scheduler.report_crash(scheduler.run_up_to(0))
+  _ = scheduler.run_singly()
+  expect scheduler.next() == :done(:out_of_budget)
+  expect scheduler.scores_by_rung() == [80, 26, 8, 2, 0] and scheduler.spent == 217
+
+  scheduler.set_budget(298)
+  _ = scheduler.run_singly()
+  ending = if scheduler.paths.size == 81 { Ending.out_of_candidates } else { :out_of_budget }
+  expect scheduler.next() == :done(ending)
+  expect scheduler.scores_by_rung() == [81, 27, 9, 3, 1] and scheduler.spent == 298
 }
 
 // Of nine candidates, 2 is promoted early. It drops out of the top, and then crashes.
