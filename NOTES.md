@@ -1,9 +1,7 @@
 # Notes
 
 ## Open questions about the spec
-- Should a paced search be able to give up places, so that its budget can be cut into the effort
-  that's held back? The ticket on changing the budget allows a lower one "at any point", but rule 1
-  forbids this cut, so today it's refused. Allowing it would end rules 1 and 8 as they stand.
+None.
 
 ## Rules that must always hold
 1. Effort spent, reserved and held back never together exceeds the total budget, and each job is
@@ -60,6 +58,7 @@ With pacing:
 - A rung above 0 has as many places as the top fraction of the scores so far on the rung below. A
   promotion takes one for good, even if it crashes. Its retries need no new place, and no rank in
   the top.
+- A place is never given up or passed on, and spare budget buys none for a slow or late candidate.
 - The effort held back is the cost of the promotions still to be handed out, supposing that every
   running job gives a score, that every place, present or still to open, is filled and gives a
   score, and that nobody else starts or is retried. It still counts as available.
@@ -74,7 +73,8 @@ With pacing:
 Changing the budget:
 - The number is the new total, and takes effect at once. Nothing else in a plan can be changed.
 - The least that's accepted is the effort spent, reserved and held back, and the error for less
-  gives that sum. A negative budget is always refused as negative.
+  gives that sum. So a cut into the effort held back is refused, but one that leaves nothing for a
+  waiting retry is accepted. A negative budget is always refused as negative.
 - A search that has ended out of budget carries on if the new budget allows a job. One that has
   ended out of candidates stays ended.
 

@@ -97,3 +97,9 @@ These follow the written rules too, and have the same defaults as the four above
    gives 16, 12 and 10, and needs 12 more effort than the 100 already paid. Replaying a log of every
    call does restore it, but README.md doesn't suggest that. Nobody has asked for saving, though
    "another night on the machines" may well span a restart. Is it wanted?
+
+## 2027-01-07, the owner's answers
+
+All eight questions are settled. In a paced search, retries now go first (5), and a candidate that
+has a place keeps its retries out of the top (6). The rest stay as they were, and README.md gives
+the limits behind 1, 7 and 8.
