@@ -18,9 +18,9 @@ None.
    worker's reply make `Job.of` panic.
 7. A paced search never promotes more candidates from a rung than the top fraction of that rung's
    scores.
-8. With whole costs, a paced search ends exactly as forecast for the budget that it has at the end,
-   whatever the scores and the order of the calls. Crashes that use nothing and have a retry left
-   don't spoil that, unless the budget is lowered while a retry is waiting.
+8. With no crashes and whole costs, a paced search ends exactly as forecast for the budget that it
+   has at the end, whatever the scores and the order of the calls. Crashes that use nothing and have
+   a retry left don't spoil that, unless the budget is lowered while a retry is waiting.
 9. Changing the budget loses nothing: every score, path and running job, and the rest of the plan,
    is as it was. A change that's refused changes nothing, and never panics.
 10. A search whose budget is changed before its first job runs exactly as one that was made with the
