@@ -60,6 +60,17 @@ test "effort that a trial didn't use goes back to the budget" {
   expect scheduler.next_job().candidate == 1
 }
 
+test "the effort used is only a charge, so the next job starts from the end of the rung" {
+  var scheduler = search(3, Plan { ..plan_with(100), rungs: [10, 30] })
+  jobs = [scheduler.next_job(), scheduler.next_job(), scheduler.next_job()]
+  expect scheduler.next() == :wait
+
+  for job in jobs { scheduler.report(job, F64(job.candidate), used: 4) }
+  expect scheduler.next_job() == Job { candidate: 2, rung: 1, from: 10, to: 30 }
+  expect scheduler.next() == :wait
+  expect (scheduler.spent, scheduler.reserved, scheduler.available()) == (12, 20, 68)
+}
+
 test "a report that's refused changes nothing" {
   var scheduler = search(3, plan_with(100))
   ended = scheduler.next_job()
@@ -75,6 +86,16 @@ test "a report that's refused changes nothing" {
   expect scheduler.report_crash(ended) fails :not_running
   expect scheduler.report_crash(job, used: each(-1, 3)) fails :bad_effort
   expect scheduler == before
+}
+
+test "of several faults, a NaN is named first, then a job that isn't running, then the effort" {
+  var scheduler = search(1, Plan { ..plan_with(100), rungs: [2] })
+  job = scheduler.next_job()
+  changed = Job { ..job, retry: 1 }
+  expect scheduler.report(changed, 0.0 / 0.0, used: 3) fails :not_a_number
+  expect scheduler.report(changed, 1.0, used: 3) fails :not_running
+  expect scheduler.report(job, 1.0, used: 3) fails :bad_effort
+  expect (scheduler.spent, scheduler.reserved) == (0, 2)
 }
 
 test "a refusal says what was wrong with the report" {

@@ -1,6 +1,6 @@
 // Paced searches, in which each candidate's score is its id.
 
-import halving { Ending, Job, Leader, Plan, Scheduler, forecast }
+import halving { Ending, Fraction, Job, Leader, Plan, Scheduler, forecast }
 
 fn paced(budget: Int, take rungs: List<Int>, retries: Int = 0) -> Plan {
   Plan { budget, rungs, goal: :highest, retries, paced: true }
@@ -230,15 +230,18 @@ test "a crash that uses nothing costs no rung, even with no effort to spare" {
   expect scheduler.leader() == Leader { candidate: 80, rung: 4, score: 80.0 }
 }
 
-test "a retry goes before a better candidate's promotion" {
-  var scheduler = search(6, paced(100, [1, 3], retries: 1))
-  _ = scheduler.ask()
+test "a retry goes before a better candidate's promotion with pacing, and after it without" {
+  is_paced = each(false, true)
+  var scheduler = search(6, Plan { ..paced(100, [1, 3], retries: 1), paced: is_paced })
+  expect scheduler.ask() == on_rung(0, [0, 1, 2, 3, 4, 5])
+
   scheduler.score([0, 1, 4])
   expect scheduler.ask() == [(4, 1)]
 
   scheduler.score([2, 3, 5])
   scheduler.report_crash(scheduler.job_of(4))
-  expect scheduler.ask() == [(4, 1), (5, 1)]
+  expect scheduler.ask() == on_rung(1, if is_paced { [4, 5] } else { [5, 4] })
+  expect (scheduler.job_of(4).retry, scheduler.job_of(5).retry) == (1, 0)
 }
 
 test "a retry that doesn't fit doesn't hold up a cheaper one on a higher rung" {
@@ -363,4 +366,73 @@ test "retries go by their rungs, and then by their scores on the rung below" {
   scheduler.score([8])
   expect scheduler.next() == :done(:out_of_candidates)
   expect scheduler.scores_by_rung() == [9, 3] and scheduler.spent == 20
+}
+
+test "a paced search ends as forecast with low scores best, another top and no resuming" {
+  plan = Plan { ..paced(60, [1, 2, 4]), goal: :lowest, top: Fraction(2, 5), resumes: false }
+  expect forecast(plan, 40).scores == [24, 9, 3] and forecast(plan, 40).effort == 54
+
+  var scheduler = search(40, plan)
+  expect scheduler.ask() == on_rung(0, down_from(23, 0).reversed())
+  expect (scheduler.reserved, scheduler.held_back()) == (24, 30)
+
+  scheduler.score(down_from(23, 0).reversed())
+  expect scheduler.ask() == on_rung(1, down_from(8, 0).reversed())
+  for id in 0..9 {
+    expect scheduler.job_of(id) == Job { candidate: id, rung: 1, from: 0, to: 2 }
+  }
+
+  scheduler.score(down_from(8, 0).reversed())
+  _ = scheduler.run_singly()
+  expect scheduler.next() == :done(:out_of_budget)
+  expect scheduler.scores_by_rung() == [24, 9, 3] and scheduler.spent == 54
+  expect scheduler.leader() == Leader { candidate: 0, rung: 2, score: 0.0 }
+}
+
+test "infinities are scores, and a tie goes to the lower id, paced or not" {
+  var scheduler = search(6, Plan { ..paced(100, [1, 3]), paced: each(false, true) })
+  expect scheduler.ask() == on_rung(0, [0, 1, 2, 3, 4, 5])
+
+  scores = [-F64.infinity(), 5.0, 5.0, F64.infinity(), 5.0, 5.0]
+  for id in reverse 0..6 { scheduler.report(scheduler.job_of(id), scores[id]) }
+  expect scheduler.ask() == on_rung(1, [3, 1])
+
+  for id in [3, 1] { scheduler.report(scheduler.job_of(id), 7.0) }
+  expect scheduler.next() == :done(:out_of_candidates) and scheduler.spent == 10
+  expect scheduler.leader() == Leader { candidate: 1, rung: 1, score: 7.0 }
+  expect scheduler.standings().map(row => row.candidate) == [1, 3, 2, 4, 5, 0]
+}
+
+test "without pacing, a retry comes once its candidate is back in the top" {
+  var scheduler = search(6, Plan { ..paced(100, [1, 3], retries: 1), paced: false })
+  expect scheduler.ask() == on_rung(0, [0, 1, 2, 3, 4, 5])
+
+  for id in 0..3 { scheduler.report(scheduler.job_of(id), F64(id + 1)) }
+  expect scheduler.ask() == [(2, 1)]
+
+  scheduler.report(scheduler.job_of(3), 9.0)
+  scheduler.report_crash(scheduler.job_of(2))
+  expect scheduler.ask() == [(3, 1)]
+
+  scheduler.report(scheduler.job_of(4), 0.0)
+  expect scheduler.next() == :wait
+
+  scheduler.report(scheduler.job_of(5), 0.0)
+  expect scheduler.ask() == [(2, 1)]
+  expect scheduler.job_of(2) == Job { candidate: 2, rung: 1, from: 1, to: 3, retry: 1 }
+
+  scheduler.score([3, 2])
+  expect scheduler.next() == :done(:out_of_candidates) and scheduler.spent == 12
+}
+
+test "one candidate that keeps crashing can use the whole budget, paced or not" {
+  var scheduler = search(3, Plan { ..paced(5, [1, 3], retries: 100), paced: each(false, true) })
+  for retry in 0..5 {
+    expect scheduler.next() == :run(Job { candidate: 0, rung: 0, from: 0, to: 1, retry })
+    scheduler.report_crash(scheduler.job_of(0))
+  }
+
+  expect scheduler.next() == :done(:out_of_budget) and scheduler.spent == 5
+  expect scheduler.leader() is none
+  for id in 0..3 { expect scheduler.status(id) == :waiting }
 }
