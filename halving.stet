@@ -8,6 +8,8 @@ pub module
 
 must only panic explicitly
 
+part scheduler/reports    // `report`, `report_crash` and `is_running`
+part scheduler/budget     // `available`, `held_back` and `set_budget`
 part scheduler/standings  // `status`, `leader` and `standings`
 part scheduler/forecast   // `forecast`, and when a search ends as it says
 part proofs/counts, proofs/endings, proofs/rankings, proofs/retries, proofs/standings
@@ -35,32 +37,6 @@ pub type Step = run(Job) | wait | done(Ending)
 
 // Why a search is over: a job is due that lacks only the effort, or there's no such job.
 pub type Ending = out_of_budget | out_of_candidates
-
-pub type ReportError = not_running | bad_effort | not_a_number
-
-pub ReportError is Shown {
-  fn text(self) -> Text {
-    match self {
-      :not_running => "that job isn't running: it has already ended, or was never handed out"
-      :bad_effort => "the effort used must be between 0 and the job's cost"
-      :not_a_number => "a score can't be NaN"
-    }
-  }
-}
-
-// `below_committed` holds the effort spent, reserved and held back, which is the least budget that
-// would have been accepted.
-pub type BudgetError = negative_budget | below_committed(Int)
-
-pub BudgetError is Shown {
-  fn text(self) -> Text {
-    match self {
-      :negative_budget => "the budget can't be negative"
-      :below_committed(least) =>
-        "the budget can't be less than the {least} that's already spent, reserved or held back"
-    }
-  }
-}
 
 pub type Scheduler<Candidate: Owned> {
   pub readonly plan: Plan,
@@ -221,59 +197,6 @@ pub fn Scheduler.candidate(self, id: Size) -> edit Candidate {
   require id < @candidates.size
 
   @candidates[id]
-}
-
-// The effort that's neither spent nor reserved. It includes any that's held back.
-pub fn Scheduler.available(self) -> Int {
-  claim result >= 0 and result + @spent + @reserved == @plan.budget
-
-  @plan.budget - @spent - @reserved
-}
-
-// The cost of the promotions still to be handed out, if all jobs give a score from now on and
-// nobody else starts or is retried. It's 0 without pacing.
-pub fn Scheduler.held_back(self) -> Int {
-  claim never panics
-  claim result
-    == if @plan.paced { pacing.owed(@plan, @entered, @live, @plan.rungs.size) } else { 0 }
-  claim result >= 0 and @spent + @reserved + result <= @plan.budget
-
-  if not @plan.paced { return 0 }
-  proof counts_are_sound(@plan, @entered, @live, @paths)
-  pacing.cost_to_fill(@plan, @entered, @live, @available())
-    else panic("the budget always covers the effort that's held back")
-}
-
-// Sets a new total budget for the whole search, which has to cover the effort that's already spent,
-// reserved and held back. A change that's refused changes nothing.
-pub fn Scheduler.set_budget(edit self, budget: Int) fails BudgetError {
-  spec least = old @spent + old @reserved + (old self).held_back()
-
-  claim never panics
-  claim succeeds == (budget >= least)
-  claim (fails :negative_budget) == (budget < 0)
-  claim if fails BudgetError(:below_committed(effort)) { effort == least }
-  claim if fails { identical(self, old self) }
-  claim if succeeds { @plan.budget == budget }
-
-  // Nothing is lost.
-  claim identical(@paths, old @paths) and identical(@rankings, old @rankings)
-  claim @spent == old @spent and @reserved == old @reserved
-  claim @held_back() == (old self).held_back()
-
-  // Only a cut while a retry is waiting can spoil the forecast.
-  spec has_retry_waiting = any path in old @paths { awaits_retry(path, old @plan.retries) }
-  claim if (old self).is_on_course() and (budget >= old @plan.budget or not has_retry_waiting) {
-    @is_on_course()
-  }
-
-  if budget < 0 { fail :negative_budget }
-  committed = @spent + @reserved + @held_back()
-  if budget < committed { fail :below_committed(committed) }
-
-  proof pacing.budget_changes_no_cost(@plan, budget, @entered, @live, @plan.rungs.size)
-  proof if @is_on_course() and not has_retry_waiting { starters_are_paid_for(self) }
-  @plan.budget = budget
 }
 
 // Hands out a job and reserves its cost. Higher rungs go first. In a paced search retries do, and
@@ -546,92 +469,7 @@ fn Scheduler.first_due(self, rung: Size, wanted: Wanted) -> Job? {
   }
 }
 
-// Records a job's score. The job is charged its whole cost, unless `used` says that it took less.
-// A report that's refused changes nothing, so the job is still running if it was before.
-pub fn Scheduler.report(edit self, job: Job, score: F64, used: Int? = none) fails ReportError {
-  claim never panics
-  claim succeeds == ((old self).accepts(job, used) and not score.is_nan())
-  claim if fails { identical(self, old self) }
-  claim if succeeds { @has_ended(old self, job, :scored(score), used) }
-  claim @held_back() == (old self).held_back()
-  claim if (old self).is_on_course() and (used is none or used == job.cost()) { @is_on_course() }
-
-  // The error names something that really is wrong, and a NaN comes before any other fault.
-  claim (fails :not_a_number) == score.is_nan()
-  claim if fails :not_running { not @is_running(job) }
-  claim if fails :bad_effort { @is_running(job) and not @accepts(job, used) }
-
-  valid_score = Score.of(score) else fail :not_a_number
-  @settle(Trial { job, outcome: :scored(valid_score), used: used else job.cost() })
-}
-
-// Records that a job ended without a score, or that you've given up on it. Nobody can tell how far
-// it got, so it's charged its whole cost, unless `used` says that it took less.
-pub fn Scheduler.report_crash(edit self, job: Job, used: Int? = none) fails ReportError {
-  claim never panics
-  claim succeeds == (old self).accepts(job, used)
-  claim if fails { identical(self, old self) }
-  claim if succeeds { @has_ended(old self, job, :crashed, used) }
-  claim @held_back() <= (old self).held_back()
-  claim if fails {
-    if @is_running(job) { fails :bad_effort } else { fails :not_running }
-  }
-
-  // A crash that uses nothing and has a retry left doesn't spoil the forecast.
-  claim if (old self).is_on_course() and used == 0 and job.retry < @plan.retries { @is_on_course() }
-
-  @settle(Trial { job, outcome: :crashed, used: used else job.cost() })
-}
-
-fn Scheduler.settle(edit self, trial: Trial) fails ReportError {
-  job = trial.job
-  if not @is_running(job) { fail :not_running }
-  if not 0 <= trial.used <= job.cost() { fail :bad_effort }
-
-  spec before = self
-  @paths[job.candidate].finish(trial)
-  prove if is_smooth(@paths) { is_smooth(before.paths) and is_smooth_trial(trial) } by {
-    last_trial_was_smooth(before.paths, job.candidate, @paths[job.candidate], trial)
-  }
-
-  proof job_leaves_counts(@plan, @entered, @live, before.paths, job, @paths[job.candidate])
-  @reserved -= job.cost()
-  @spent += trial.used
-  if trial.outcome is :scored(score) {
-    @rankings[job.rung].add(Entry { candidate: job.candidate, score })
-    proof new_score_joins_ranking(
-      before.rankings[job.rung],
-      @rankings[job.rung],
-      before.paths,
-      @paths[job.candidate],
-      job.rung,
-      Entry { candidate: job.candidate, score },
-    )
-  } else {
-    @live[job.rung] -= 1
-    proof pacing.extra_job_adds_its_price(@plan, @live, job.rung, @plan.rungs.size)
-    prove @live.with_item_at(job.rung, @live[job.rung] + 1) == before.live
-    if job.retry < @plan.retries { @retries_waiting[job.rung] += 1 }
-  }
-
-  proof other_rankings_stand(before.rankings, before.paths, job.candidate, @paths[job.candidate])
-}
-
-// Whether this job has been handed out and hasn't ended.
-pub fn Scheduler.is_running(self, job: Job) -> Bool {
-  claim result == any path in @paths { path.running == job }
-
-  @paths.get(job.candidate) is some(path) and path.running == job
-}
-
 // The claims above are written in terms of these definitions, which are never compiled.
-
-// Whether a report is for a running job, and says that it used no more than it was given.
-spec fn Scheduler.accepts(self, job: Job, used: Int?) -> Bool {
-  job.candidate < @paths.size
-    and @paths[job.candidate].running == job
-    and if used is some(effort) { 0 <= effort <= job.to - job.from }
-}
 
 // Whether the job's candidate was idle and is now running it, and no other path has changed.
 spec fn Scheduler.has_started(self, before: Scheduler<Candidate>, job: Job) -> Bool {
@@ -643,31 +481,6 @@ spec fn Scheduler.has_started(self, before: Scheduler<Candidate>, job: Job) -> B
     and path.running == job
     and identical(path.trials, earlier.trials)
     and identical(path.scores, earlier.scores)
-}
-
-// Whether the job has been charged and added to its candidate's path, and no other path has
-// changed.
-spec fn Scheduler.has_ended(
-  self,
-  before: Scheduler<Candidate>,
-  job: Job,
-  outcome: Outcome,
-  used: Int?,
-) -> Bool {
-  cost = job.to - job.from
-  trial = Trial { job, outcome, used: used else cost }
-  path = @paths.get(job.candidate) else return false
-  earlier = before.paths.get(job.candidate) else return false
-
-  @spent == before.spent + trial.used
-    and @reserved == before.reserved - cost
-    and identical(@paths, before.paths.with_item_at(job.candidate, path))
-    and identical(path.trials, earlier.trials + [trial])
-    and identical(
-      path.scores,
-      earlier.scores + if outcome is :scored(score) { [score] } else { [] },
-    )
-    and path.running is none
 }
 
 // Whether a path has all the trials that it had earlier, and its job then is still running or is
