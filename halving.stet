@@ -8,6 +8,9 @@ pub module
 
 must only panic explicitly
 
+part scheduler/due        // The main rule: who is due a job, and in what order
+part scheduler/unpaced    // Which of those jobs is chosen without pacing
+part scheduler/paced      // Which is chosen with it
 part scheduler/reports    // `report`, `report_crash` and `is_running`
 part scheduler/budget     // `available`, `held_back` and `set_budget`
 part scheduler/standings  // `status`, `leader` and `standings`
@@ -325,150 +328,6 @@ pub fn Scheduler.next(edit self) -> Step {
   step
 }
 
-// Higher rungs come first, so the best candidates don't queue behind new ones. If the budget can't
-// cover a rung's job, a cheaper one on a lower rung may still fit.
-fn Scheduler.choose(self) -> Step {
-  proved require not @plan.paced
-  claim if result is :run(job) {
-    @is_job_of(job) and @is_first_due(job.candidate, job.rung) and job.cost() <= @available()
-  }
-
-  claim every rung in 0..@plan.rungs.size {
-    if @has_due(rung) and @can_afford(rung) { result is :run(job) and job.rung >= rung }
-  }
-
-  claim if result is not :run(_) { (result is :wait) == (@reserved > 0) }
-  claim if result is :done(ending) {
-    (ending is :out_of_budget) == any rung in 0..@plan.rungs.size { @has_due(rung) }
-  }
-
-  var ending = Ending.out_of_candidates
-  for rung in reverse 0..@plan.rungs.size {
-    job = @first_due(rung, :either) else continue
-    if job.cost() <= @available() { return :run(job) }
-    ending = :out_of_budget
-  }
-
-  if @reserved > 0 { :wait } else { :done(ending) }
-}
-
-// Retries come first, so that nobody else takes the effort that a crash has freed. After that,
-// lower rungs do, so that promotions are judged on as many scores as possible.
-fn Scheduler.choose_paced(self) -> Step {
-  proved require @plan.paced
-  claim if result is :run(job) {
-    @is_job_of(job) and @is_first_allowed(job.candidate, job.rung)
-  }
-
-  claim every rung in 0..@plan.rungs.size {
-    if @has_allowed_retry(rung) { result is :run(job) and job.retry > 0 and job.rung <= rung }
-  }
-
-  claim every rung in 0..@plan.rungs.size {
-    if @has_allowed(rung) { result is :run(job) and (job.retry > 0 or job.rung <= rung) }
-  }
-
-  claim if result is not :run(_) { (result is :wait) == (@reserved > 0) }
-  claim if result is :done(ending) {
-    (ending is :out_of_budget) == any rung in 0..@plan.rungs.size { @has_newcomer_or_retry(rung) }
-  }
-
-  var ending = Ending.out_of_candidates
-  for rung in 0..@plan.rungs.size {
-    invariant every below in 0..rung { not @has_allowed_retry(below) }
-    invariant (ending is :out_of_budget) == any below in 0..rung { @has_retry(below) }
-
-    proof waiting_retries_are_due(self, rung)
-    if @retries_waiting[rung] == 0 { continue }
-
-    // If this retry doesn't fit, nor would any other on its rung.
-    retry = @first_due(rung, :retry) else continue
-    if @has_room_for(retry) { return :run(retry) }
-    ending = :out_of_budget
-  }
-
-  if @first_due(0, :first_try) is some(newcomer) {
-    if @has_room_for(newcomer) { return :run(newcomer) }
-    ending = :out_of_budget
-  }
-
-  // A promotion is paid for by the effort that was held back for its place.
-  for rung in 1..@plan.rungs.size {
-    invariant every below in 0..rung { not @has_allowed(below) }
-
-    has_place = @entered[rung] < @rankings[rung - 1].top_size(@plan.top)
-    prove has_place == @has_free_place(rung)
-    if has_place and @first_due(rung, :first_try) is some(promotion) { return :run(promotion) }
-  }
-
-  if @reserved > 0 { :wait } else { :done(ending) }
-}
-
-// Whether the budget covers a newcomer's job or a retry, and all that would then be held back.
-fn Scheduler.has_room_for(self, job: Job) -> Bool {
-  proved require @plan.paced and @is_job_of(job) and @is_due(job.candidate, job.rung)
-  proved require not is_promotion(@paths[job.candidate])
-  claim result == @fits(job.rung)
-
-  proof counts_are_sound(@plan, @entered, @live, @paths)
-  proof pacing.extra_job_is_sound(@plan, @entered, @live, job.rung)
-  left = @available() - job.cost()
-  var live = copy @live
-  live[job.rung] += 1
-  left >= 0 and pacing.cost_to_fill(@plan, @entered, live, left) is not none
-}
-
-// A paced search looks for retries and first tries separately, and any other takes them together.
-type Wanted = retry | first_try | either
-
-fn Wanted.covers(self, path: Path) -> Bool {
-  match self {
-    :retry => path.crashes > 0
-    :first_try => path.crashes == 0
-    :either => true
-  }
-}
-
-// The job of the candidate that has the best right to this rung, of those that are due the kind of
-// job that's wanted.
-fn Scheduler.first_due(self, rung: Size, wanted: Wanted) -> Job? {
-  require rung < @rankings.size
-  proved require @plan.paced == (wanted is not :either)
-  claim if result is some(job) {
-    job.rung == rung
-      and @is_job_of(job)
-      and @is_due(job.candidate, rung)
-      and wanted.covers(@paths[job.candidate])
-  }
-
-  claim every id, path in @paths {
-    if @is_due(id, rung) and wanted.covers(path) {
-      result is some(job) and (job.candidate == id or @goes_before(job.candidate, id, rung))
-    }
-  }
-
-  candidate = if rung == 0 {
-    try @paths.find_where(path => path.is_ready_for(0, @plan.retries) and wanted.covers(path))
-  } else {
-    // A paced retry already has its place, so it needs no rank in the top.
-    below = @rankings[rung - 1]
-    eligible = if wanted is :retry { below.entries.size } else { below.top_size(@plan.top) }
-    proof positions_are_ranks(below, @paths, rung - 1)
-    try below.entries[..eligible].first_where(entry => {
-      path = @paths[entry.candidate]
-      path.is_ready_for(rung, @plan.retries) and wanted.covers(path)
-    })?.candidate
-  }
-
-  Job {
-    candidate,
-    rung,
-    from: @plan.head_start(rung),
-    to: @plan.rungs[rung],
-    retry: @paths[candidate].crashes,
-  }
-}
-
 // The claims above are written in terms of these definitions, which are never compiled.
 
 // Whether the job's candidate was idle and is now running it, and no other path has changed.
@@ -493,95 +352,6 @@ spec fn continues(path: Path, earlier: Path) -> Bool {
     identical(path.trials, earlier.trials)
   }
 }
-
-spec fn Scheduler.can_afford(self, rung: Int) -> Bool {
-  to = @plan.rungs.get(rung) else return false
-  from = if @plan.resumes and rung > 0 { @plan.rungs[rung - 1] } else { 0 }
-
-  @spent + @reserved + to - from <= @plan.budget
-}
-
-spec fn Scheduler.has_due(self, rung: Int) -> Bool {
-  any id in 0..@paths.size { @is_due(id, rung) }
-}
-
-// Whether the candidate is due on this rung, and nobody else who's due there has a better right.
-spec fn Scheduler.is_first_due(self, id: Int, rung: Int) -> Bool {
-  @is_due(id, rung) and every other in 0..@paths.size {
-    if other != id and @is_due(other, rung) { @goes_before(id, other, rung) }
-  }
-}
-
-// Whether one candidate has a better right than another to a job on this rung.
-spec fn Scheduler.goes_before(self, id: Int, other: Int, rung: Int) -> Bool {
-  if rung == 0 { id < other } else { @outranks(id, other, rung - 1) }
-}
-
-// Whether the job has the efforts that the plan gives its rung, and counts its candidate's crashes.
-spec fn Scheduler.is_job_of(self, job: Job) -> Bool {
-  path = @paths.get(job.candidate) else return false
-
-  @plan.rungs.get(job.rung) == job.to
-    and job.to - job.from == @plan.price(job.rung)
-    and job.retry == path.crashes
-}
-
-// Whether pacing allows the candidate a job on this rung.
-spec fn Scheduler.is_allowed(self, id: Int, rung: Int) -> Bool {
-  @is_due(id, rung) and if is_promotion(@paths[id]) { @has_free_place(rung) } else { @fits(rung) }
-}
-
-spec fn Scheduler.has_allowed(self, rung: Int) -> Bool {
-  any id in 0..@paths.size { @is_allowed(id, rung) }
-}
-
-spec fn Scheduler.has_allowed_retry(self, rung: Int) -> Bool {
-  any id, path in @paths { @is_allowed(id, rung) and is_retry(path) }
-}
-
-// Whether the candidate is allowed this rung, and nobody else who's allowed it has a better right.
-// A retry's right is better than any first try's.
-spec fn Scheduler.is_first_allowed(self, id: Int, rung: Int) -> Bool {
-  @is_allowed(id, rung) and every other, path in @paths {
-    if other != id and @is_allowed(other, rung) {
-      if is_retry(path) == is_retry(@paths[id]) {
-        @goes_before(id, other, rung)
-      } else {
-        is_retry(@paths[id])
-      }
-    }
-  }
-}
-
-spec fn Scheduler.has_retry(self, rung: Int) -> Bool {
-  any id, path in @paths { @is_due(id, rung) and is_retry(path) }
-}
-
-spec fn Scheduler.has_newcomer_or_retry(self, rung: Int) -> Bool {
-  any id, path in @paths { @is_due(id, rung) and not is_promotion(path) }
-}
-
-// Whether one more could be promoted to this rung, within the top fraction of the scores below.
-spec fn Scheduler.has_free_place(self, rung: Int) -> Bool {
-  rung > 0
-    and (count_entered(@paths, rung) + 1) * @plan.top.denominator
-      <= count_scored(@paths, rung - 1) * @plan.top.numerator
-}
-
-// Whether effort spent, reserved and held back would fit the budget, with a newcomer or a retry
-// running on this rung.
-spec fn Scheduler.fits(self, rung: Int) -> Bool {
-  count = @live.get(rung) else return false
-  held = pacing.owed(@plan, @entered, @live.with_item_at(rung, count + 1), @plan.rungs.size)
-
-  @spent + @reserved + @plan.price(rung) + held <= @plan.budget
-}
-
-// Whether the candidate's next job would be its first on a rung above 0.
-spec fn is_promotion(path: Path) -> Bool { path.scores.size > 0 and path.crashes == 0 }
-
-// Whether the candidate's next job would replace one that crashed.
-spec fn is_retry(path: Path) -> Bool { path.crashes > 0 }
 
 spec fn awaits_retry(path: Path, retries: Int) -> Bool {
   path.running is none and 0 < path.crashes <= retries
@@ -608,59 +378,6 @@ spec fn count_awaiting_retry(all: [Path], rung: Int, retries: Int) -> Int {
 spec fn are_counts_of(entered: [Int], live: [Int], all: [Path]) -> Bool {
   (every rung, count in entered { count == count_entered(all, rung) })
     and every rung, count in live { count == count_live(all, rung) }
-}
-
-spec fn are_within_places(plan: Plan, all: [Path]) -> Bool {
-  every rung in 1..plan.rungs.size {
-    count_entered(all, rung) <= plan.top.portion(count_scored(all, rung - 1))
-  }
-}
-
-// Whether both candidates have a score on this rung, and the first one's ranks ahead.
-spec fn Scheduler.outranks(self, id: Int, other: Int, rung: Int) -> Bool {
-  path = @paths.get(other) else return false
-  score = path.scores.get(rung) else return false
-
-  is_ahead(@paths, @plan.goal, rung, id, other, score)
-}
-
-// Whether the candidate has earned a job on this rung, and is free to take it.
-spec fn Scheduler.is_due(self, id: Int, rung: Int) -> Bool {
-  path = @paths.get(id) else return false
-
-  path.running is none
-    and path.scores.size == rung
-    and path.crashes <= @plan.retries
-    and (rung == 0 or @is_in_top(id, rung - 1) or (@plan.paced and is_retry(path)))
-}
-
-// Whether the candidate and those ahead of it make up no more than the top fraction of the rung.
-spec fn Scheduler.is_in_top(self, id: Int, rung: Int) -> Bool {
-  path = @paths.get(id) else return false
-  score = path.scores.get(rung) else return false
-
-  place = count_ahead(@paths, @plan.goal, rung, id, score) + 1
-  place * @plan.top.denominator <= count_scored(@paths, rung) * @plan.top.numerator
-}
-
-spec fn count_scored(all: [Path], rung: Int) -> Int { all.count(path => path.scores.size > rung) }
-
-// How many candidates have a score on this rung that ranks ahead of the given one.
-spec fn count_ahead(all: [Path], goal: Goal, rung: Int, id: Int, score: F64) -> Int {
-  range_list(0, all.size).count(other => is_ahead(all, goal, rung, other, id, score))
-}
-
-spec fn is_ahead(all: [Path], goal: Goal, rung: Int, other: Int, id: Int, score: F64) -> Bool {
-  path = all.get(other) else return false
-  theirs = path.scores.get(rung) else return false
-
-  if theirs == score {
-    other < id
-  } else if goal is :highest {
-    theirs > score
-  } else {
-    theirs < score
-  }
 }
 
 spec fn is_ranking_of(ranked: Ranking, all: [Path], rung: Int) -> Bool {

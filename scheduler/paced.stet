@@ -1,0 +1,128 @@
+// Choosing a job in a paced search. The arithmetic of the effort held back is in pacing.stet.
+
+part of halving
+
+// Retries come first, so that nobody else takes the effort that a crash has freed. After that,
+// lower rungs do, so that promotions are judged on as many scores as possible.
+fn Scheduler.choose_paced(self) -> Step {
+  proved require @plan.paced
+  claim if result is :run(job) {
+    @is_job_of(job) and @is_first_allowed(job.candidate, job.rung)
+  }
+
+  claim every rung in 0..@plan.rungs.size {
+    if @has_allowed_retry(rung) { result is :run(job) and job.retry > 0 and job.rung <= rung }
+  }
+
+  claim every rung in 0..@plan.rungs.size {
+    if @has_allowed(rung) { result is :run(job) and (job.retry > 0 or job.rung <= rung) }
+  }
+
+  claim if result is not :run(_) { (result is :wait) == (@reserved > 0) }
+  claim if result is :done(ending) {
+    (ending is :out_of_budget) == any rung in 0..@plan.rungs.size { @has_newcomer_or_retry(rung) }
+  }
+
+  var ending = Ending.out_of_candidates
+  for rung in 0..@plan.rungs.size {
+    invariant every below in 0..rung { not @has_allowed_retry(below) }
+    invariant (ending is :out_of_budget) == any below in 0..rung { @has_retry(below) }
+
+    proof waiting_retries_are_due(self, rung)
+    if @retries_waiting[rung] == 0 { continue }
+
+    // If this retry doesn't fit, nor would any other on its rung.
+    retry = @first_due(rung, :retry) else continue
+    if @has_room_for(retry) { return :run(retry) }
+    ending = :out_of_budget
+  }
+
+  if @first_due(0, :first_try) is some(newcomer) {
+    if @has_room_for(newcomer) { return :run(newcomer) }
+    ending = :out_of_budget
+  }
+
+  // A promotion is paid for by the effort that was held back for its place.
+  for rung in 1..@plan.rungs.size {
+    invariant every below in 0..rung { not @has_allowed(below) }
+
+    has_place = @entered[rung] < @rankings[rung - 1].top_size(@plan.top)
+    prove has_place == @has_free_place(rung)
+    if has_place and @first_due(rung, :first_try) is some(promotion) { return :run(promotion) }
+  }
+
+  if @reserved > 0 { :wait } else { :done(ending) }
+}
+
+// Whether the budget covers a newcomer's job or a retry, and all that would then be held back.
+fn Scheduler.has_room_for(self, job: Job) -> Bool {
+  proved require @plan.paced and @is_job_of(job) and @is_due(job.candidate, job.rung)
+  proved require not is_promotion(@paths[job.candidate])
+  claim result == @fits(job.rung)
+
+  proof counts_are_sound(@plan, @entered, @live, @paths)
+  proof pacing.extra_job_is_sound(@plan, @entered, @live, job.rung)
+  left = @available() - job.cost()
+  var live = copy @live
+  live[job.rung] += 1
+  left >= 0 and pacing.cost_to_fill(@plan, @entered, live, left) is not none
+}
+
+// The claims above are written in terms of these definitions, which are never compiled.
+
+// Whether pacing allows the candidate a job on this rung.
+spec fn Scheduler.is_allowed(self, id: Int, rung: Int) -> Bool {
+  @is_due(id, rung) and if is_promotion(@paths[id]) { @has_free_place(rung) } else { @fits(rung) }
+}
+
+// Whether one more could be promoted to this rung, within the top fraction of the scores below.
+spec fn Scheduler.has_free_place(self, rung: Int) -> Bool {
+  rung > 0
+    and (count_entered(@paths, rung) + 1) * @plan.top.denominator
+      <= count_scored(@paths, rung - 1) * @plan.top.numerator
+}
+
+// Whether effort spent, reserved and held back would fit the budget, with a newcomer or a retry
+// running on this rung.
+spec fn Scheduler.fits(self, rung: Int) -> Bool {
+  count = @live.get(rung) else return false
+  held = pacing.owed(@plan, @entered, @live.with_item_at(rung, count + 1), @plan.rungs.size)
+
+  @spent + @reserved + @plan.price(rung) + held <= @plan.budget
+}
+
+// Whether the candidate is allowed this rung, and nobody else who's allowed it has a better right.
+// A retry's right is better than any first try's.
+spec fn Scheduler.is_first_allowed(self, id: Int, rung: Int) -> Bool {
+  @is_allowed(id, rung) and every other, path in @paths {
+    if other != id and @is_allowed(other, rung) {
+      if is_retry(path) == is_retry(@paths[id]) {
+        @goes_before(id, other, rung)
+      } else {
+        is_retry(@paths[id])
+      }
+    }
+  }
+}
+
+spec fn Scheduler.has_allowed(self, rung: Int) -> Bool {
+  any id in 0..@paths.size { @is_allowed(id, rung) }
+}
+
+spec fn Scheduler.has_allowed_retry(self, rung: Int) -> Bool {
+  any id, path in @paths { @is_allowed(id, rung) and is_retry(path) }
+}
+
+spec fn Scheduler.has_retry(self, rung: Int) -> Bool {
+  any id, path in @paths { @is_due(id, rung) and is_retry(path) }
+}
+
+spec fn Scheduler.has_newcomer_or_retry(self, rung: Int) -> Bool {
+  any id, path in @paths { @is_due(id, rung) and not is_promotion(path) }
+}
+
+spec fn are_within_places(plan: Plan, all: [Path]) -> Bool {
+  every rung in 1..plan.rungs.size {
+    count_entered(all, rung) <= plan.top.portion(count_scored(all, rung - 1))
+  }
+}

@@ -1,0 +1,50 @@
+// Choosing a job in a search without pacing.
+
+part of halving
+
+// Higher rungs come first, so the best candidates don't queue behind new ones. If the budget can't
+// cover a rung's job, a cheaper one on a lower rung may still fit.
+fn Scheduler.choose(self) -> Step {
+  proved require not @plan.paced
+  claim if result is :run(job) {
+    @is_job_of(job) and @is_first_due(job.candidate, job.rung) and job.cost() <= @available()
+  }
+
+  claim every rung in 0..@plan.rungs.size {
+    if @has_due(rung) and @can_afford(rung) { result is :run(job) and job.rung >= rung }
+  }
+
+  claim if result is not :run(_) { (result is :wait) == (@reserved > 0) }
+  claim if result is :done(ending) {
+    (ending is :out_of_budget) == any rung in 0..@plan.rungs.size { @has_due(rung) }
+  }
+
+  var ending = Ending.out_of_candidates
+  for rung in reverse 0..@plan.rungs.size {
+    job = @first_due(rung, :either) else continue
+    if job.cost() <= @available() { return :run(job) }
+    ending = :out_of_budget
+  }
+
+  if @reserved > 0 { :wait } else { :done(ending) }
+}
+
+// The claims above are written in terms of these definitions, which are never compiled.
+
+spec fn Scheduler.has_due(self, rung: Int) -> Bool {
+  any id in 0..@paths.size { @is_due(id, rung) }
+}
+
+// Whether the candidate is due on this rung, and nobody else who's due there has a better right.
+spec fn Scheduler.is_first_due(self, id: Int, rung: Int) -> Bool {
+  @is_due(id, rung) and every other in 0..@paths.size {
+    if other != id and @is_due(other, rung) { @goes_before(id, other, rung) }
+  }
+}
+
+spec fn Scheduler.can_afford(self, rung: Int) -> Bool {
+  to = @plan.rungs.get(rung) else return false
+  from = if @plan.resumes and rung > 0 { @plan.rungs[rung - 1] } else { 0 }
+
+  @spent + @reserved + to - from <= @plan.budget
+}
