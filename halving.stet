@@ -8,6 +8,8 @@ pub module
 
 must only panic explicitly
 
+// This file has the scheduler's state, and what's always true of it. Each other subject has a part.
+part scheduler/next       // `next`, and what it promises
 part scheduler/due        // The main rule: who is due a job, and in what order
 part scheduler/unpaced    // Which of those jobs is chosen without pacing
 part scheduler/paced      // Which is chosen with it
@@ -15,6 +17,7 @@ part scheduler/reports    // `report`, `report_crash` and `is_running`
 part scheduler/budget     // `available`, `held_back` and `set_budget`
 part scheduler/standings  // `status`, `leader` and `standings`
 part scheduler/forecast   // `forecast`, and when a search ends as it says
+part scheduler/counts     // What each rung's ranking and counts have to be
 part proofs/counts, proofs/endings, proofs/rankings, proofs/retries, proofs/standings
 
 import ./pacing
@@ -33,13 +36,6 @@ pub type Outcome = paths.Outcome
 pub type Status = paths.Status
 pub type Path = paths.Path
 pub type Forecast = pacing.Forecast
-
-// What to do next. After `wait`, ask again once a running job has been reported. After `wait` or
-// `done`, a higher budget may allow a job too.
-pub type Step = run(Job) | wait | done(Ending)
-
-// Why a search is over: a job is due that lacks only the effort, or there's no such job.
-pub type Ending = out_of_budget | out_of_candidates
 
 pub type Scheduler<Candidate: Owned> {
   pub readonly plan: Plan,
@@ -202,146 +198,6 @@ pub fn Scheduler.candidate(self, id: Size) -> edit Candidate {
   @candidates[id]
 }
 
-// Hands out a job and reserves its cost. Higher rungs go first. In a paced search retries do, and
-// then lower rungs.
-pub fn Scheduler.next(edit self) -> Step {
-  claim never panics
-
-  // A job's cost is reserved, and nothing else changes the totals.
-  claim @spent == old @spent
-  claim @reserved == old @reserved + if result is :run(job) { job.to - job.from } else { 0 }
-  claim if result is :run(job) { @has_started(old self, job) } else { identical(self, old self) }
-
-  // A job is for its candidate's next rung, and gives the effort that the plan says.
-  claim if result is :run(job) {
-    job.rung == (old @paths)[job.candidate].scores.size
-      and job.to == @plan.rungs[job.rung]
-      and job.from == if @plan.resumes and job.rung > 0 { @plan.rungs[job.rung - 1] } else { 0 }
-  }
-
-  // Nobody is given a rung twice, except as a retry that the plan allows after a crash.
-  claim if result is :run(job) {
-    earlier = (old @paths)[job.candidate].trials.filter(trial => trial.job.rung == job.rung)
-    earlier.size == job.retry <= @plan.retries and earlier.all(trial => trial.outcome is :crashed)
-  }
-
-  // A candidate is only promoted while it's in the top of the rung below. Without pacing, it's only
-  // retried then too.
-  claim if result is :run(job) and job.rung > 0 and (job.retry == 0 or not @plan.paced) {
-    (old self).is_in_top(job.candidate, job.rung - 1)
-  }
-
-  // Of those that are due on a rung, the best on the rung below goes first, or on rung 0 the first
-  // that was supplied.
-  claim if result is :run(job) and not @plan.paced {
-    (old self).is_first_due(job.candidate, job.rung)
-  }
-
-  // Without pacing, work that's due and affordable is never put off, whatever else is running.
-  claim every rung in 0..@plan.rungs.size {
-    if not @plan.paced and (old self).has_due(rung) and (old self).can_afford(rung) {
-      result is :run(job) and job.rung >= rung
-    }
-  }
-
-  // With pacing, no newcomer or promotion is handed out while a retry is allowed, on any rung.
-  claim every rung in 0..@plan.rungs.size {
-    if @plan.paced and (old self).has_allowed_retry(rung) {
-      result is :run(job) and job.retry > 0 and job.rung <= rung
-    }
-  }
-
-  // A job is handed out whenever one is allowed: the first of its kind, on the lowest such rung.
-  claim if result is :run(job) and @plan.paced {
-    (old self).is_first_allowed(job.candidate, job.rung)
-  }
-
-  claim every rung in 0..@plan.rungs.size {
-    if @plan.paced and (old self).has_allowed(rung) {
-      result is :run(job) and (job.retry > 0 or job.rung <= rung)
-    }
-  }
-
-  // A free place can always be filled, so a paced search never ends with one.
-  claim if result is not :run(_) and @plan.paced {
-    every rung in 1..@plan.rungs.size { not @has_free_place(rung) }
-  }
-
-  // Nor does it run out of candidates while anyone who has crashed still has a retry left.
-  claim if result is :done(:out_of_candidates) and @plan.paced {
-    every path in @paths { path.crashes == 0 or path.crashes > @plan.retries }
-  }
-
-  // A promotion is paid for by the effort that was held back, and none is left over at the end.
-  claim if result is :run(job) and @plan.paced and job.rung > 0 and job.retry == 0 {
-    @held_back() == (old self).held_back() - (job.to - job.from)
-  }
-
-  claim if result is :done(_) { @held_back() == 0 }
-
-  // A caller only waits if there's a job to wait for, and a search only ends when there isn't.
-  claim if result is not :run(_) {
-    (result is :wait) == any path in @paths { path.running is not none }
-  }
-
-  claim if result is :done(ending) and not @plan.paced {
-    (ending is :out_of_budget) == any rung in 0..@plan.rungs.size { (old self).has_due(rung) }
-  }
-
-  claim if result is :done(ending) and @plan.paced {
-    (ending is :out_of_budget)
-      == any rung in 0..@plan.rungs.size { (old self).has_newcomer_or_retry(rung) }
-  }
-
-  // With whole costs, a paced search ends as forecast if any crashes were free and were made good.
-  claim if result is :done(_) and @plan.paced and is_smooth(@paths) and have_recovered(@paths) {
-    @is_as_forecast(forecast(@plan, @paths.size))
-  }
-
-  // One that's on course stays on it, and does end that way.
-  claim if (old self).is_on_course() { @is_on_course() }
-  claim if result is :done(_) and @is_on_course() {
-    have_recovered(@paths) and @is_as_forecast(forecast(@plan, @paths.size))
-  }
-
-  spec before = self
-  step = if @plan.paced { @choose_paced() } else { @choose() }
-  proof if @plan.paced and step is not :run(_) { places_are_filled(self) }
-  proof if @plan.paced and step is :done(:out_of_candidates) { no_retry_is_left(self) }
-  proof if @is_on_course() { retries_fit_on_course(self) }
-  proof if @plan.paced and step is :done(_) and is_smooth(@paths) and have_recovered(@paths) {
-    smooth_ending_is_forecast(self)
-  }
-
-  if step is :run(job) {
-    proof if @is_on_course() and job.rung == 0 and job.retry == 0 { newcomer_is_paid_for(self) }
-    proof paths.next_rung_has_only_crashes(@paths[job.candidate], job.rung)
-    @paths[job.candidate].start(job)
-    proof other_rankings_stand(@rankings, old @paths, job.candidate, @paths[job.candidate])
-    proof job_joins_counts(@plan, @entered, @live, before.paths, job, @paths[job.candidate])
-    proof pacing.extra_job_adds_its_price(@plan, @live, job.rung, @plan.rungs.size)
-    @reserved += job.cost()
-    @live[job.rung] += 1
-    if job.retry == 0 { @entered[job.rung] += 1 } else { @retries_waiting[job.rung] -= 1 }
-  }
-
-  step
-}
-
-// The claims above are written in terms of these definitions, which are never compiled.
-
-// Whether the job's candidate was idle and is now running it, and no other path has changed.
-spec fn Scheduler.has_started(self, before: Scheduler<Candidate>, job: Job) -> Bool {
-  path = @paths.get(job.candidate) else return false
-  earlier = before.paths.get(job.candidate) else return false
-
-  identical(@paths, before.paths.with_item_at(job.candidate, path))
-    and earlier.running is none
-    and path.running == job
-    and identical(path.trials, earlier.trials)
-    and identical(path.scores, earlier.scores)
-}
-
 // Whether a path has all the trials that it had earlier, and its job then is still running or is
 // the only new one.
 spec fn continues(path: Path, earlier: Path) -> Bool {
@@ -351,47 +207,4 @@ spec fn continues(path: Path, earlier: Path) -> Bool {
   } else {
     identical(path.trials, earlier.trials)
   }
-}
-
-spec fn awaits_retry(path: Path, retries: Int) -> Bool {
-  path.running is none and 0 < path.crashes <= retries
-}
-
-// Whether the candidate has a score on this rung, or is running there.
-spec fn is_live(path: Path, rung: Int) -> Bool {
-  path.scores.size > rung or (path.scores.size == rung and path.running is not none)
-}
-
-// Whether the candidate has ever been given a job on this rung.
-spec fn has_entered(path: Path, rung: Int) -> Bool {
-  is_live(path, rung) or (path.scores.size == rung and path.crashes > 0)
-}
-
-spec fn count_live(all: [Path], rung: Int) -> Int { all.count(path => is_live(path, rung)) }
-
-spec fn count_entered(all: [Path], rung: Int) -> Int { all.count(path => has_entered(path, rung)) }
-
-spec fn count_awaiting_retry(all: [Path], rung: Int, retries: Int) -> Int {
-  all.count(path => path.scores.size == rung and awaits_retry(path, retries))
-}
-
-spec fn are_counts_of(entered: [Int], live: [Int], all: [Path]) -> Bool {
-  (every rung, count in entered { count == count_entered(all, rung) })
-    and every rung, count in live { count == count_live(all, rung) }
-}
-
-spec fn is_ranking_of(ranked: Ranking, all: [Path], rung: Int) -> Bool {
-  ranked.entries.size == count_scored(all, rung)
-    and (every entry in ranked.entries {
-      all.get(entry.candidate) is some(path) and identical(path.scores.get(rung), some(entry.score))
-    })
-    and (every id, path in all {
-      if path.scores.size > rung {
-        any entry in ranked.entries { entry.candidate == id }
-      }
-    })
-    and every pivot: Entry {
-      ranked.entries.count(entry => ranking.beats(ranked.goal, entry, pivot))
-        == count_ahead(all, ranked.goal, rung, pivot.candidate, pivot.score)
-    }
 }
