@@ -145,7 +145,7 @@ pub type Scheduler<Candidate: Owned> {
 
   // Nothing is forgotten, so no charge is refunded. A job only stops running by becoming a trial.
   claim every pub method except [candidate] {
-    every id, earlier in old @paths { continues(@paths[id], earlier) }
+    every id, earlier in old @paths { @paths[id].continues(earlier) }
   }
 
   // Whichever call starts a job, its candidate was due on that rung.
@@ -196,15 +196,4 @@ pub fn Scheduler.candidate(self, id: Size) -> edit Candidate {
   require id < @candidates.size
 
   @candidates[id]
-}
-
-// Whether a path has all the trials that it had earlier, and its job then is still running or is
-// the only new one.
-spec fn continues(path: Path, earlier: Path) -> Bool {
-  if earlier.running is some(job) and path.running != job {
-    last = path.trials.last() else return false
-    last.job == job and identical(path.trials, earlier.trials + [last])
-  } else {
-    identical(path.trials, earlier.trials)
-  }
 }

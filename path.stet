@@ -133,6 +133,17 @@ internal fn Path.finish(edit self, trial: Trial) {
   }
 }
 
+// Whether the path has all the trials that it had earlier, and its job then is still running or is
+// the only new one.
+internal spec fn Path.continues(self, earlier: Path) -> Bool {
+  if earlier.running is some(job) and @running != job {
+    last = @trials.last() else return false
+    last.job == job and identical(@trials, earlier.trials + [last])
+  } else {
+    identical(@trials, earlier.trials)
+  }
+}
+
 // All that has happened on a candidate's next rung is its crashes.
 internal proof fn next_rung_has_only_crashes(path: Path, rung: Int) {
   require rung == path.scores.size

@@ -9,9 +9,10 @@ pub type Step = run(Job) | wait | done(Ending)
 // Why a search is over: a job is due that lacks only the effort, or there's no such job.
 pub type Ending = out_of_budget | out_of_candidates
 
-// Hands out a job and reserves its cost. Higher rungs go first. In a paced search retries do, and
-// then lower rungs.
+// Hands out a job and reserves its cost. Without pacing, higher rungs go first. With it, retries
+// do, and then lower rungs.
 pub fn Scheduler.next(edit self) -> Step {
+  // IN EVERY SEARCH, the call never panics.
   claim never panics
 
   // A job's cost is reserved, and nothing else changes the totals.
@@ -32,87 +33,55 @@ pub fn Scheduler.next(edit self) -> Step {
     earlier.size == job.retry <= @plan.retries and earlier.all(trial => trial.outcome is :crashed)
   }
 
-  // A candidate is only promoted while it's in the top of the rung below. Without pacing, it's only
-  // retried then too.
-  claim if result is :run(job) and job.rung > 0 and (job.retry == 0 or not @plan.paced) {
+  // A candidate is only promoted while it's in the top of the rung below.
+  claim if result is :run(job) and job.rung > 0 and job.retry == 0 {
     (old self).is_in_top(job.candidate, job.rung - 1)
   }
-
-  // Of those that are due on a rung, the best on the rung below goes first, or on rung 0 the first
-  // that was supplied.
-  claim if result is :run(job) and not @plan.paced {
-    (old self).is_first_due(job.candidate, job.rung)
-  }
-
-  // Without pacing, work that's due and affordable is never put off, whatever else is running.
-  claim every rung in 0..@plan.rungs.size {
-    if not @plan.paced and (old self).has_due(rung) and (old self).can_afford(rung) {
-      result is :run(job) and job.rung >= rung
-    }
-  }
-
-  // With pacing, no newcomer or promotion is handed out while a retry is allowed, on any rung.
-  claim every rung in 0..@plan.rungs.size {
-    if @plan.paced and (old self).has_allowed_retry(rung) {
-      result is :run(job) and job.retry > 0 and job.rung <= rung
-    }
-  }
-
-  // A job is handed out whenever one is allowed: the first of its kind, on the lowest such rung.
-  claim if result is :run(job) and @plan.paced {
-    (old self).is_first_allowed(job.candidate, job.rung)
-  }
-
-  claim every rung in 0..@plan.rungs.size {
-    if @plan.paced and (old self).has_allowed(rung) {
-      result is :run(job) and (job.retry > 0 or job.rung <= rung)
-    }
-  }
-
-  // A free place can always be filled, so a paced search never ends with one.
-  claim if result is not :run(_) and @plan.paced {
-    every rung in 1..@plan.rungs.size { not @has_free_place(rung) }
-  }
-
-  // Nor does it run out of candidates while anyone who has crashed still has a retry left.
-  claim if result is :done(:out_of_candidates) and @plan.paced {
-    every path in @paths { path.crashes == 0 or path.crashes > @plan.retries }
-  }
-
-  // A promotion is paid for by the effort that was held back, and none is left over at the end.
-  claim if result is :run(job) and @plan.paced and job.rung > 0 and job.retry == 0 {
-    @held_back() == (old self).held_back() - (job.to - job.from)
-  }
-
-  claim if result is :done(_) { @held_back() == 0 }
 
   // A caller only waits if there's a job to wait for, and a search only ends when there isn't.
   claim if result is not :run(_) {
     (result is :wait) == any path in @paths { path.running is not none }
   }
 
-  claim if result is :done(ending) and not @plan.paced {
-    (ending is :out_of_budget) == any rung in 0..@plan.rungs.size { (old self).has_due(rung) }
+  // WITHOUT PACING, the step follows the rules in unpaced.stet.
+  claim if not @plan.paced { (old self).is_unpaced_choice(result) }
+
+  // A retry needs a rank in the top, just as a promotion does.
+  claim if not @plan.paced and result is :run(job) and job.rung > 0 {
+    (old self).is_in_top(job.candidate, job.rung - 1)
   }
 
-  claim if result is :done(ending) and @plan.paced {
-    (ending is :out_of_budget)
-      == any rung in 0..@plan.rungs.size { (old self).has_newcomer_or_retry(rung) }
+  // WITH PACING, the step follows the rules in paced.stet.
+  claim if @plan.paced { (old self).is_paced_choice(result) }
+
+  // A free place can always be filled, so the search never waits or ends with one.
+  claim if @plan.paced and result is not :run(_) {
+    every rung in 1..@plan.rungs.size { not @has_free_place(rung) }
   }
 
-  // With whole costs, a paced search ends as forecast if any crashes were free and were made good.
-  claim if result is :done(_) and @plan.paced and is_smooth(@paths) and have_recovered(@paths) {
+  // Nor does it run out of candidates while anyone who has crashed still has a retry left.
+  claim if @plan.paced and result is :done(:out_of_candidates) {
+    every path in @paths { path.crashes == 0 or path.crashes > @plan.retries }
+  }
+
+  // A promotion is paid for by the effort that was held back, and none is left over at the end.
+  claim if @plan.paced and result is :run(job) and job.rung > 0 and job.retry == 0 {
+    @held_back() == (old self).held_back() - (job.to - job.from)
+  }
+
+  claim if result is :done(_) { @held_back() == 0 }
+
+  // With whole costs, the search ends as forecast if any crashes were free and were made good.
+  claim if @plan.paced and result is :done(_) and is_smooth(@paths) and have_recovered(@paths) {
     @is_as_forecast(forecast(@plan, @paths.size))
   }
 
-  // One that's on course stays on it, and does end that way.
+  // One that's on course stays on it, and makes every crash good, so it does end that way.
   claim if (old self).is_on_course() { @is_on_course() }
-  claim if result is :done(_) and @is_on_course() {
-    have_recovered(@paths) and @is_as_forecast(forecast(@plan, @paths.size))
-  }
+  claim if @is_on_course() and result is :done(_) { have_recovered(@paths) }
 
   spec before = self
-  step = if @plan.paced { @choose_paced() } else { @choose() }
+  step = if @plan.paced { @choose_paced() } else { @choose_unpaced() }
   proof if @plan.paced and step is not :run(_) { places_are_filled(self) }
   proof if @plan.paced and step is :done(:out_of_candidates) { no_retry_is_left(self) }
   proof if @is_on_course() { retries_fit_on_course(self) }

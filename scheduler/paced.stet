@@ -6,22 +6,9 @@ part of halving
 // lower rungs do, so that promotions are judged on as many scores as possible.
 fn Scheduler.choose_paced(self) -> Step {
   proved require @plan.paced
-  claim if result is :run(job) {
-    @is_job_of(job) and @is_first_allowed(job.candidate, job.rung)
-  }
-
-  claim every rung in 0..@plan.rungs.size {
-    if @has_allowed_retry(rung) { result is :run(job) and job.retry > 0 and job.rung <= rung }
-  }
-
-  claim every rung in 0..@plan.rungs.size {
-    if @has_allowed(rung) { result is :run(job) and (job.retry > 0 or job.rung <= rung) }
-  }
-
+  claim @is_paced_choice(result)
+  claim if result is :run(job) { @is_job_of(job) }
   claim if result is not :run(_) { (result is :wait) == (@reserved > 0) }
-  claim if result is :done(ending) {
-    (ending is :out_of_budget) == any rung in 0..@plan.rungs.size { @has_newcomer_or_retry(rung) }
-  }
 
   var ending = Ending.out_of_candidates
   for rung in 0..@plan.rungs.size {
@@ -69,6 +56,29 @@ fn Scheduler.has_room_for(self, job: Job) -> Bool {
 }
 
 // The claims above are written in terms of these definitions, which are never compiled.
+
+// The rules by which a paced search chooses its next step.
+spec fn Scheduler.is_paced_choice(self, step: Step) -> Bool {
+  // A job is one that's allowed, and the first of its kind on its rung.
+  is_in_turn = if step is :run(job) { @is_first_allowed(job.candidate, job.rung) }
+
+  // No newcomer or promotion is handed out while a retry is allowed, on any rung.
+  puts_retries_first = every rung in 0..@plan.rungs.size {
+    if @has_allowed_retry(rung) { step is :run(job) and job.retry > 0 and job.rung <= rung }
+  }
+
+  // A job is handed out whenever one is allowed: a retry, or else one on the lowest such rung.
+  puts_nothing_off = every rung in 0..@plan.rungs.size {
+    if @has_allowed(rung) { step is :run(job) and (job.retry > 0 or job.rung <= rung) }
+  }
+
+  // A search that ends while a newcomer or a retry is due is out of budget.
+  gives_the_reason = if step is :done(ending) {
+    (ending is :out_of_budget) == any rung in 0..@plan.rungs.size { @has_newcomer_or_retry(rung) }
+  }
+
+  is_in_turn and puts_retries_first and puts_nothing_off and gives_the_reason
+}
 
 // Whether pacing allows the candidate a job on this rung.
 spec fn Scheduler.is_allowed(self, id: Int, rung: Int) -> Bool {

@@ -4,20 +4,11 @@ part of halving
 
 // Higher rungs come first, so the best candidates don't queue behind new ones. If the budget can't
 // cover a rung's job, a cheaper one on a lower rung may still fit.
-fn Scheduler.choose(self) -> Step {
+fn Scheduler.choose_unpaced(self) -> Step {
   proved require not @plan.paced
-  claim if result is :run(job) {
-    @is_job_of(job) and @is_first_due(job.candidate, job.rung) and job.cost() <= @available()
-  }
-
-  claim every rung in 0..@plan.rungs.size {
-    if @has_due(rung) and @can_afford(rung) { result is :run(job) and job.rung >= rung }
-  }
-
+  claim @is_unpaced_choice(result)
+  claim if result is :run(job) { @is_job_of(job) and job.cost() <= @available() }
   claim if result is not :run(_) { (result is :wait) == (@reserved > 0) }
-  claim if result is :done(ending) {
-    (ending is :out_of_budget) == any rung in 0..@plan.rungs.size { @has_due(rung) }
-  }
 
   var ending = Ending.out_of_candidates
   for rung in reverse 0..@plan.rungs.size {
@@ -30,6 +21,25 @@ fn Scheduler.choose(self) -> Step {
 }
 
 // The claims above are written in terms of these definitions, which are never compiled.
+
+// The rules by which a search without pacing chooses its next step.
+spec fn Scheduler.is_unpaced_choice(self, step: Step) -> Bool {
+  // Of those that are due on a rung, the best on the rung below goes first, or on rung 0 the first
+  // that was supplied.
+  is_in_turn = if step is :run(job) { @is_first_due(job.candidate, job.rung) }
+
+  // Work that's due and affordable is never put off, whatever else is running.
+  puts_nothing_off = every rung in 0..@plan.rungs.size {
+    if @has_due(rung) and @can_afford(rung) { step is :run(job) and job.rung >= rung }
+  }
+
+  // A search that ends while a job is due is out of budget.
+  gives_the_reason = if step is :done(ending) {
+    (ending is :out_of_budget) == any rung in 0..@plan.rungs.size { @has_due(rung) }
+  }
+
+  is_in_turn and puts_nothing_off and gives_the_reason
+}
 
 spec fn Scheduler.has_due(self, rung: Int) -> Bool {
   any id in 0..@paths.size { @is_due(id, rung) }
