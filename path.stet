@@ -111,6 +111,14 @@ internal fn Path.is_ready_for(self, rung: Size, retries: Int) -> Bool {
   @scores.size == rung and @running is none and @crashes <= retries
 }
 
+// Whether it's ready for its first try on this rung.
+internal fn Path.is_ready_to_enter(self, rung: Size) -> Bool { @is_ready_for(rung, retries: 0) }
+
+// Whether it's ready for another try on this rung, after a crash.
+internal fn Path.is_ready_to_retry(self, rung: Size, retries: Int) -> Bool {
+  @is_ready_for(rung, retries) and @crashes > 0
+}
+
 internal fn Path.start(edit self, job: Job) {
   require @running is none, job.rung == @scores.size, job.retry == @crashes
 

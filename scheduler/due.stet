@@ -72,47 +72,32 @@ spec fn Scheduler.is_job_of(self, job: Job) -> Bool {
 
 // The code that finds those who are due.
 
-// A paced search looks for retries and first tries separately, and any other takes them together.
-type Wanted = retry | first_try | either
-
-fn Wanted.covers(self, path: Path) -> Bool {
-  match self {
-    :retry => path.crashes > 0
-    :first_try => path.crashes == 0
-    :either => true
-  }
-}
-
-// The job of the candidate that has the best right to this rung, of those that are due the kind of
-// job that's wanted.
-fn Scheduler.first_due(self, rung: Size, wanted: Wanted) -> Job? {
+// The first candidate that qualifies for this rung, of those whose paths are wanted. Everyone
+// qualifies for rung 0, in order of id. For any other, the top of the rung below does, best first.
+fn Scheduler.first_qualified(self, rung: Size, is_wanted: pure fn(Path) -> Bool) -> Size? {
   require rung < @rankings.size
-  proved require @plan.paced == (wanted is not :either)
-  claim if result is some(job) {
-    job.rung == rung
-      and @is_job_of(job)
-      and @is_due(job.candidate, rung)
-      and wanted.covers(@paths[job.candidate])
+  claim if result is some(id) {
+    id < @paths.size and is_wanted(@paths[id]) and (rung == 0 or @is_in_top(id, rung - 1))
   }
 
-  claim every id, path in @paths {
-    if @is_due(id, rung) and wanted.covers(path) {
-      result is some(job) and (job.candidate == id or @goes_before(job.candidate, id, rung))
+  claim every other, path in @paths {
+    if is_wanted(path) and (rung == 0 or @is_in_top(other, rung - 1)) {
+      result is some(id) and (id == other or @goes_before(id, other, rung))
     }
   }
 
-  candidate = if rung == 0 {
-    try @paths.find_where(path => path.is_ready_for(0, @plan.retries) and wanted.covers(path))
-  } else {
-    // A paced retry already has its place, so it needs no rank in the top.
-    below = @rankings[rung - 1]
-    eligible = if wanted is :retry { below.entries.size } else { below.top_size(@plan.top) }
-    proof positions_are_ranks(below, @paths, rung - 1)
-    try below.entries[..eligible].first_where(entry => {
-      path = @paths[entry.candidate]
-      path.is_ready_for(rung, @plan.retries) and wanted.covers(path)
-    })?.candidate
-  }
+  if rung == 0 { return try @paths.find_where(is_wanted) }
+
+  below = @rankings[rung - 1]
+  top = below.entries[..below.top_size(@plan.top)]
+  proof positions_are_ranks(below, @paths, rung - 1)
+  top.first_where(entry => is_wanted(@paths[entry.candidate]))?.candidate
+}
+
+// The job that this candidate would be given on this rung.
+fn Scheduler.job_for(self, candidate: Size, rung: Size) -> Job {
+  require candidate < @paths.size, rung < @plan.rungs.size
+  claim result.candidate == candidate and result.rung == rung and @is_job_of(result)
 
   Job {
     candidate,

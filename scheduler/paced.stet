@@ -19,12 +19,12 @@ fn Scheduler.choose_paced(self) -> Step {
     if @retries_waiting[rung] == 0 { continue }
 
     // If this retry doesn't fit, nor would any other on its rung.
-    retry = @first_due(rung, :retry) else continue
+    retry = @first_retry(rung) else continue
     if @has_room_for(retry) { return :run(retry) }
     ending = :out_of_budget
   }
 
-  if @first_due(0, :first_try) is some(newcomer) {
+  if @first_entrant(0) is some(newcomer) {
     if @has_room_for(newcomer) { return :run(newcomer) }
     ending = :out_of_budget
   }
@@ -35,10 +35,54 @@ fn Scheduler.choose_paced(self) -> Step {
 
     has_place = @entered[rung] < @rankings[rung - 1].top_size(@plan.top)
     prove has_place == @has_free_place(rung)
-    if has_place and @first_due(rung, :first_try) is some(promotion) { return :run(promotion) }
+    if has_place and @first_entrant(rung) is some(promotion) { return :run(promotion) }
   }
 
   if @reserved > 0 { :wait } else { :done(ending) }
+}
+
+// The first retry that's due on this rung. Above rung 0 its candidate already has a place, so it
+// needs no rank in the top, and the whole of the rung below is searched.
+fn Scheduler.first_retry(self, rung: Size) -> Job? {
+  require rung < @plan.rungs.size
+  proved require @plan.paced
+  claim if result is some(job) {
+    job.rung == rung and job.retry > 0 and @is_job_of(job) and @is_due(job.candidate, rung)
+  }
+
+  claim every id, path in @paths {
+    if @is_due(id, rung) and is_retry(path) {
+      result is some(job) and (job.candidate == id or @goes_before(job.candidate, id, rung))
+    }
+  }
+
+  candidate = if rung == 0 {
+    try @paths.find_where(path => path.is_ready_to_retry(0, @plan.retries))
+  } else {
+    below = @rankings[rung - 1].entries
+    first =
+      try below.first_where(entry => @paths[entry.candidate].is_ready_to_retry(rung, @plan.retries))
+    first.candidate
+  }
+
+  @job_for(candidate, rung)
+}
+
+// The first job that's due to someone who is new to this rung: a newcomer's, or a promotion.
+fn Scheduler.first_entrant(self, rung: Size) -> Job? {
+  require rung < @plan.rungs.size
+  claim if result is some(job) {
+    job.rung == rung and job.retry == 0 and @is_job_of(job) and @is_due(job.candidate, rung)
+  }
+
+  claim every id, path in @paths {
+    if @is_due(id, rung) and not is_retry(path) {
+      result is some(job) and (job.candidate == id or @goes_before(job.candidate, id, rung))
+    }
+  }
+
+  candidate = try @first_qualified(rung, path => path.is_ready_to_enter(rung))
+  @job_for(candidate, rung)
 }
 
 // Whether the budget covers a newcomer's job or a retry, and all that would then be held back.

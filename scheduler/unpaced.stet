@@ -12,12 +12,26 @@ fn Scheduler.choose_unpaced(self) -> Step {
 
   var ending = Ending.out_of_candidates
   for rung in reverse 0..@plan.rungs.size {
-    job = @first_due(rung, :either) else continue
+    job = @first_due(rung) else continue
     if job.cost() <= @available() { return :run(job) }
     ending = :out_of_budget
   }
 
   if @reserved > 0 { :wait } else { :done(ending) }
+}
+
+// The first job that's due on this rung. A retry takes its turn among the rest, so it needs a rank
+// in the top as they do.
+fn Scheduler.first_due(self, rung: Size) -> Job? {
+  require rung < @plan.rungs.size
+  proved require not @plan.paced
+  claim (result is not none) == @has_due(rung)
+  claim if result is some(job) {
+    job.rung == rung and @is_job_of(job) and @is_first_due(job.candidate, rung)
+  }
+
+  candidate = try @first_qualified(rung, path => path.is_ready_for(rung, @plan.retries))
+  @job_for(candidate, rung)
 }
 
 // The claims above are written in terms of these definitions, which are never compiled.
