@@ -24,6 +24,7 @@ import ./pacing
 import ./path as paths
 import ./plan as plans
 import ./ranking { Entry, Ranking }
+import ./rung { Rung, entered_counts, live_counts }
 
 pub type Plan = plans.Plan
 pub type Goal = plans.Goal
@@ -44,17 +45,8 @@ pub type Scheduler<Candidate: Owned> {
   // Each candidate's path up the rungs, by its id.
   pub readonly paths: List<Path>,
 
-  // The scores that have been reported on each rung.
-  rankings: List<Ranking>,
-
-  // How many candidates have been given a job on each rung. Above rung 0, each has taken a place.
-  entered: List<Int>,
-
-  // How many of those have a score there, or a job that may still give one.
-  live: List<Int>,
-
-  // How many of the others are waiting for a retry, so that `next` only looks where there is one.
-  retries_waiting: List<Int>,
+  // The scores and the counts of candidates on each of the plan's rungs.
+  rungs: List<Rung>,
 
   // The effort that has been charged for jobs that have ended.
   pub readonly spent: Int = 0,
@@ -62,7 +54,7 @@ pub type Scheduler<Candidate: Owned> {
   // The effort that's held for jobs that are running.
   pub readonly reserved: Int = 0,
 }
-  claim @plan.is_valid() and @paths.size == @candidates.size and @rankings.size == @plan.rungs.size
+  claim @plan.is_valid() and @paths.size == @candidates.size and @rungs.size == @plan.rungs.size
 
   // The budget is never exceeded, and the two totals are those of everyone's jobs.
   claim @spent >= 0 and @reserved >= 0 and @spent + @reserved <= @plan.budget
@@ -71,14 +63,14 @@ pub type Scheduler<Candidate: Owned> {
 
   // Nor is it exceeded once the effort that's held back is added.
   claim if @plan.paced {
-    @spent + @reserved + pacing.owed(@plan, @entered, @live, @plan.rungs.size) <= @plan.budget
+    held = pacing.owed(@plan, entered_counts(@rungs), live_counts(@rungs), @plan.rungs.size)
+    @spent + @reserved + held <= @plan.budget
   }
 
   // The counts for each rung are those of the candidates' paths.
-  claim @entered.size == @live.size == @plan.rungs.size and are_counts_of(@entered, @live, @paths)
-  claim @retries_waiting.size == @plan.rungs.size
-  claim every rung, count in @retries_waiting {
-    count == count_awaiting_retry(@paths, rung, @plan.retries)
+  claim are_counts_of(entered_counts(@rungs), live_counts(@rungs), @paths)
+  claim every rung, state in @rungs {
+    state.retries_waiting == count_awaiting_retry(@paths, rung, @plan.retries)
   }
 
   // With pacing, no more are promoted from a rung than the top fraction of its scores.
@@ -86,12 +78,12 @@ pub type Scheduler<Candidate: Owned> {
 
   // With free crashes and whole costs, those counts account for all the effort.
   claim if is_smooth(@paths) {
-    @spent + @reserved == pacing.effort_of(@plan, @live, @plan.rungs.size)
+    @spent + @reserved == pacing.effort_of(@plan, live_counts(@rungs), @plan.rungs.size)
   }
 
   // Each rung's ranking holds the scores that were reported on that rung, and no others.
-  claim every rung, ranked in @rankings {
-    ranked.goal == @plan.goal and is_ranking_of(ranked, @paths, rung)
+  claim every rung, state in @rungs {
+    state.ranking.goal == @plan.goal and is_ranking_of(state.ranking, @paths, rung)
   }
 
   // A path only holds its own candidate's jobs.
@@ -182,10 +174,7 @@ pub fn Scheduler.new(take candidates: List<Candidate>, take plan: Plan) -> Sched
   proof pacing.nobody_costs_nothing(plan, plan.rungs.size)
   Scheduler {
     paths: List.filled(candidates.size, Path.new()),
-    rankings: List.filled(plan.rungs.size, Ranking(plan.goal)),
-    entered: List.filled(plan.rungs.size, 0),
-    live: List.filled(plan.rungs.size, 0),
-    retries_waiting: List.filled(plan.rungs.size, 0),
+    rungs: List.filled(plan.rungs.size, Rung(plan.goal)),
     plan,
     candidates,
   }

@@ -4,28 +4,31 @@
 part proofs/forecasts, proofs/places
 
 import ./plan as plans { Plan }
+import ./rung { Rung, entered_counts, live_counts }
 
 // How a paced search ends: the number of scores on each rung, and the effort spent on them all.
 pub data Forecast { scores: List<Int>, effort: Int }
 
-// The cost of filling every place, present or still to open, or none if that's over the limit. For
-// each rung, `entered` is how many places are taken, and `live` is how many scores it has or
-// awaits.
-pub fn cost_to_fill(plan: Plan, entered: [Int], live: [Int], limit: Int) -> Int? {
-  proved require is_sound(plan, entered, live) and limit >= 0
+// The cost of filling every place, present or still to open, or none if that's over the limit. To
+// ask what it would be with a newcomer or a retry running too, give that job's rung.
+pub fn cost_to_fill(plan: Plan, rungs: [Rung], limit: Int, extra_job_on: Size? = none) -> Int? {
+  spec entered = entered_counts(rungs)
+  spec live = with_extra_job(live_counts(rungs), extra_job_on)
+
+  proved require is_sound(plan, entered, live) and live[0] <= Int.max_value() and limit >= 0
   claim (result is not none) == (owed(plan, entered, live, plan.rungs.size) <= limit)
   claim if result is some(cost) { cost == owed(plan, entered, live, plan.rungs.size) >= 0 }
 
-  var effort = 0, scores = live[0]
+  var effort = 0, scores = rungs[0].live + Int(extra_job_on == 0)
   for rung in 1..plan.rungs.size {
     invariant scores == expected_on(plan, entered, live, rung - 1) >= 0
     invariant effort == owed(plan, entered, live, rung) and 0 <= effort <= limit
 
     proof no_rung_is_overfilled(plan, entered, live, rung)
     proof more_rungs_owe_more(plan, entered, live, rung + 1, plan.rungs.size)
-    unfilled = plan.top.share_of(scores) - entered[rung]
+    unfilled = plan.top.share_of(scores) - rungs[rung].entered
     effort = try add_jobs(effort, unfilled, plan.cost(rung), limit)
-    scores = live[rung] + unfilled
+    scores = rungs[rung].live + Int(extra_job_on == rung) + unfilled
   }
 
   effort
@@ -87,6 +90,13 @@ fn add_jobs(effort: Int, jobs: Int, cost: Int, limit: Int) -> Int? {
 }
 
 // The claims about pacing are written in terms of these definitions, which are never compiled.
+// For each rung, `entered` is how many places are taken, and `live` is how many scores it has or
+// awaits.
+
+// The live counts with one more job on this rung, if one is given.
+pub spec fn with_extra_job(live: [Int], rung: Size?) -> [Int] {
+  if rung is some(at) and at < live.size { live.with_item_at(at, live[at] + 1) } else { live }
+}
 
 // Whether a paced search could have these counts. No rung has more entrants than places, counting
 // those that running jobs would open.

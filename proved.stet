@@ -56,6 +56,8 @@ pub fn change_budget_last(edit scheduler: Scheduler<Int>, budget: Int) -> Bool {
   claim result
 
   if scheduler.next() != :done(:out_of_candidates) { return true }
+  spec ended = scheduler
   scheduler.set_budget(budget) catch _ {}
+  proof halving.budget_brings_no_candidates(ended, scheduler)
   scheduler.next() == :done(:out_of_candidates)
 }

@@ -50,6 +50,13 @@ pub fn Ranking.top_size(self, top: Fraction) -> Size {
   top.share_of(@entries.size)
 }
 
+// Whether the top fraction has more entries than this. Unlike `top_size`, it needs no division.
+pub fn Ranking.top_is_larger_than(self, count: Int, top: Fraction) -> Bool {
+  claim result == ((count + 1) * top.denominator <= @entries.size * top.numerator)
+
+  i128(count) * top.denominator + top.denominator <= i128(@entries.size) * top.numerator
+}
+
 // An entry's position is the number of entries that beat it.
 pub proof fn position_counts_betters(ranking: Ranking, at: Int) {
   require 0 <= at < ranking.entries.size

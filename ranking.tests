@@ -29,3 +29,12 @@ test "a fraction of huge numbers is exact" {
   expect ranking.top_size(Fraction(most - 1, most)) == 2
   expect ranking.top_size(Fraction(1, most)) == 0
 }
+
+test "the top is larger than just the counts that are below its size" {
+  most = Int.max_value()
+  top = each(Fraction(2, 5), Fraction(most - 1, most), Fraction(most, most))
+  ranking = ranking_of(:highest, List.filled(each(0..7), 1.0))
+  for count in [0, 1, 2, 5, 6, most] {
+    expect ranking.top_is_larger_than(count, top) == (ranking.top_size(top) > count)
+  }
+}

@@ -10,6 +10,17 @@ proof fn counts_are_nested(all: [Path], rung: Int) {
     <= all.size
 }
 
+proof fn counts_are_bounded<Candidate: Owned>(scheduler: Scheduler<Candidate>, rung: Int) {
+  require 0 <= rung < scheduler.rungs.size
+
+  spec state = scheduler.rungs[rung]
+  claim 0 <= state.live <= state.entered <= scheduler.paths.size
+  claim 0 <= state.retries_waiting <= scheduler.paths.size
+
+  prove state.entered == scheduler.entered()[rung] and state.live == scheduler.live()[rung]
+  counts_are_nested(scheduler.paths, rung)
+}
+
 proof fn counts_are_sound(plan: Plan, entered: [Int], live: [Int], all: [Path]) {
   require plan.is_valid(), entered.size == live.size == plan.rungs.size
   require are_counts_of(entered, live, all), are_within_places(plan, all)
@@ -20,6 +31,47 @@ proof fn counts_are_sound(plan: Plan, entered: [Int], live: [Int], all: [Path]) 
   } by {
     plans.portion_grows(plan.top, count_scored(all, rung - 1), live[rung - 1])
   }
+}
+
+// The effort that's held back includes the cost of each free place, so the budget covers that.
+proof fn free_place_is_paid_for<Candidate: Owned>(scheduler: Scheduler<Candidate>, rung: Int) {
+  spec plan = scheduler.plan
+
+  require plan.paced, 1 <= rung < plan.rungs.size, scheduler.has_free_place(rung)
+
+  claim scheduler.spent + scheduler.reserved + plan.price(rung) <= plan.budget
+
+  entered = scheduler.entered()
+  live = scheduler.live()
+  scored = count_scored(scheduler.paths, rung - 1)
+  counts_are_sound(plan, entered, live, scheduler.paths)
+  counts_are_nested(scheduler.paths, rung - 1)
+  plans.portion_rounds_down(plan.top, scored, entered[rung] + 1)
+  plans.portion_grows(plan.top, scored, live[rung - 1])
+  pacing.free_place_is_owed(plan, entered, live, rung)
+}
+
+proof fn one_rung_changes_counts(rungs: [Rung], rung: Int, state: Rung) {
+  require 0 <= rung < rungs.size
+
+  spec after = rungs.with_item_at(rung, state)
+  claim entered_counts(after) == entered_counts(rungs).with_item_at(rung, state.entered)
+  claim live_counts(after) == live_counts(rungs).with_item_at(rung, state.live)
+}
+
+// What `Rung.start` does to the lists of counts.
+proof fn start_changes_counts(was: [Rung], now: [Rung], job: Job) {
+  require job.rung < was.size == now.size, identical(now, was.with_item_at(job.rung, now[job.rung]))
+  require now[job.rung].entered == was[job.rung].entered + Int(job.retry == 0)
+  require now[job.rung].live == was[job.rung].live + 1
+
+  spec entered = entered_counts(was)
+  spec live = live_counts(was)
+  claim live_counts(now) == live.with_item_at(job.rung, live[job.rung] + 1)
+  claim entered_counts(now)
+    == if job.retry == 0 { entered.with_item_at(job.rung, entered[job.rung] + 1) } else { entered }
+
+  one_rung_changes_counts(was, job.rung, now[job.rung])
 }
 
 // How starting a job changes the counts, and the effort that's held back.
@@ -129,8 +181,8 @@ internal proof fn nothing_has_happened<Candidate: Owned>(scheduler: Scheduler<Ca
   require every path in scheduler.paths { path.trials.is_empty() and path.running is none }
 
   claim scheduler.spent == 0 and scheduler.reserved == 0 and scheduler.held_back() == 0
-  claim scheduler.entered == zeros and scheduler.live == zeros
-  claim every ranked in scheduler.rankings { ranked.entries.is_empty() }
+  claim scheduler.entered() == zeros and scheduler.live() == zeros
+  claim every state in scheduler.rungs { state.ranking.entries.is_empty() }
   claim every path in scheduler.paths {
     path.scores.is_empty() and path.crashes == 0 and path.spent == 0
   }

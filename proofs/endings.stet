@@ -1,4 +1,4 @@
-// Lemmas about a paced search that allows no job.
+// Lemmas about a search that has no job to hand out.
 
 part of halving
 
@@ -26,7 +26,7 @@ proof fn free_place_has_a_taker<Candidate: Owned>(scheduler: Scheduler<Candidate
   claim scheduler.has_allowed(rung)
 
   all = scheduler.paths
-  below = scheduler.rankings[rung - 1]
+  below = scheduler.rungs[rung - 1].ranking
   size = scheduler.plan.top.portion(below.entries.size)
   if below.entries[..size].find_where(entry => not has_entered(all[entry.candidate], rung))
       is some(at) {
@@ -47,9 +47,9 @@ proof fn places_are_filled<Candidate: Owned>(scheduler: Scheduler<Candidate>) {
 
   claim every rung in 1..plan.rungs.size { not scheduler.has_free_place(rung) }
   claim if scheduler.reserved == 0 {
-    pacing.owed(plan, scheduler.entered, scheduler.live, plan.rungs.size) == 0
+    pacing.owed(plan, scheduler.entered(), scheduler.live(), plan.rungs.size) == 0
       and every rung in 1..plan.rungs.size {
-        scheduler.entered[rung] == plan.top.portion(scheduler.live[rung - 1])
+        scheduler.entered()[rung] == plan.top.portion(scheduler.live()[rung - 1])
       }
   }
 
@@ -60,14 +60,14 @@ proof fn places_are_filled<Candidate: Owned>(scheduler: Scheduler<Candidate>) {
   if scheduler.reserved == 0 {
     prove every path in scheduler.paths { path.running is none }
     prove every rung in 1..plan.rungs.size {
-      scheduler.entered[rung] == plan.top.portion(scheduler.live[rung - 1])
+      scheduler.entered()[rung] == plan.top.portion(scheduler.live()[rung - 1])
     } by {
-      prove scheduler.live[rung - 1] == count_scored(scheduler.paths, rung - 1)
+      prove scheduler.live()[rung - 1] == count_scored(scheduler.paths, rung - 1)
       prove not scheduler.has_free_place(rung)
-      plans.portion_rounds_down(plan.top, scheduler.live[rung - 1], scheduler.entered[rung] + 1)
+      plans.portion_rounds_down(plan.top, scheduler.live()[rung - 1], scheduler.entered()[rung] + 1)
     }
 
-    pacing.full_rungs_owe_nothing(plan, scheduler.entered, scheduler.live, plan.rungs.size)
+    pacing.full_rungs_owe_nothing(plan, scheduler.entered(), scheduler.live(), plan.rungs.size)
   }
 }
 
@@ -91,8 +91,8 @@ proof fn smooth_ending_is_forecast<Candidate: Owned>(scheduler: Scheduler<Candid
     if pacing.is_forecast(expected, plan, all.size) { scheduler.is_as_forecast(expected) }
   }
 
-  entered = scheduler.entered
-  live = scheduler.live
+  entered = scheduler.entered()
+  live = scheduler.live()
   starters = live[0]
   places_are_filled(scheduler)
   prove every rung in 0..rungs { count_scored(all, rung) == live[rung] == entered[rung] } by {
@@ -127,5 +127,30 @@ proof fn smooth_ending_is_forecast<Candidate: Owned>(scheduler: Scheduler<Candid
     if other > starters {
       pacing.more_starters_cost_more(plan, starters + 1, other, rungs)
     }
+  }
+}
+
+// Who is due, and which places are free, doesn't depend on the budget.
+internal proof fn budget_brings_no_candidates<Candidate: Owned>(
+  ended: Scheduler<Candidate>,
+  changed: Scheduler<Candidate>,
+) {
+  spec plan = ended.plan
+  spec ending = Step.done(:out_of_candidates)
+
+  require if plan.paced { ended.is_paced_choice(ending) } else { ended.is_unpaced_choice(ending) }
+  require identical(changed.paths, ended.paths)
+  require changed.plan == Plan { ..plan, budget: changed.plan.budget }
+
+  claim every rung in 0..plan.rungs.size {
+    if plan.paced {
+      not changed.has_allowed(rung) and not changed.has_newcomer_or_retry(rung)
+    } else {
+      not changed.has_due(rung)
+    }
+  }
+
+  prove every id in 0..ended.paths.size {
+    every rung in 0..plan.rungs.size { changed.is_due(id, rung) == ended.is_due(id, rung) }
   }
 }

@@ -40,6 +40,17 @@ pub proof fn extra_job_is_sound(plan: Plan, entered: [Int], live: [Int], rung: I
   more_rungs_owe_more(plan, entered, after, 0, plan.rungs.size)
 }
 
+pub proof fn free_place_is_owed(plan: Plan, entered: [Int], live: [Int], rung: Int) {
+  require is_sound(plan, entered, live), 1 <= rung < plan.rungs.size
+  require entered[rung] < plan.top.portion(live[rung - 1])
+  claim plan.price(rung) <= owed(plan, entered, live, plan.rungs.size)
+
+  no_rung_is_overfilled(plan, entered, live, rung - 1)
+  plans.portion_grows(plan.top, live[rung - 1], expected_on(plan, entered, live, rung - 1))
+  more_rungs_owe_more(plan, entered, live, 0, rung)
+  more_rungs_owe_more(plan, entered, live, rung + 1, plan.rungs.size)
+}
+
 // A promotion was already expected, so its cost is all that comes off the effort held back.
 pub proof fn promotion_is_prepaid(plan: Plan, entered: [Int], live: [Int], rung: Int, rungs: Int) {
   require entered.size == live.size, 1 <= rung < live.size, 1 <= rungs <= live.size

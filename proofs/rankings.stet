@@ -13,12 +13,12 @@ proof fn positions_are_ranks(ranked: Ranking, all: [Path], rung: Int) {
 }
 
 // Replacing one path only affects the rungs on which its score changes.
-proof fn other_rankings_stand(rankings: [Ranking], all: [Path], id: Int, path: Path) {
+proof fn other_rankings_stand(rungs: [Rung], all: [Path], id: Int, path: Path) {
   require 0 <= id < all.size
-  require every rung, ranked in rankings { is_ranking_of(ranked, all, rung) }
-  claim every rung, ranked in rankings {
+  require every rung, state in rungs { is_ranking_of(state.ranking, all, rung) }
+  claim every rung, state in rungs {
     if identical(path.scores.get(rung), all[id].scores.get(rung)) {
-      is_ranking_of(ranked, all.with_item_at(id, path), rung)
+      is_ranking_of(state.ranking, all.with_item_at(id, path), rung)
     }
   }
 }

@@ -4,7 +4,7 @@ part of halving
 
 proof fn waiting_retries_are_due<Candidate: Owned>(scheduler: Scheduler<Candidate>, rung: Int) {
   require scheduler.plan.paced, 0 <= rung < scheduler.plan.rungs.size
-  claim scheduler.has_retry(rung) == (scheduler.retries_waiting[rung] > 0)
+  claim scheduler.has_retry(rung) == (scheduler.rungs[rung].retries_waiting > 0)
   claim scheduler.has_allowed_retry(rung) == (scheduler.has_retry(rung) and scheduler.fits(rung))
 }
 
@@ -34,11 +34,11 @@ proof fn retry_fits_on_course<Candidate: Owned>(scheduler: Scheduler<Candidate>,
 
   require scheduler.is_on_course(), 0 <= rung < plan.rungs.size
 
-  claim scheduler.has_allowed_retry(rung) == (scheduler.live[rung] != scheduler.entered[rung])
+  claim scheduler.has_allowed_retry(rung) == (scheduler.live()[rung] != scheduler.entered()[rung])
   claim scheduler.has_allowed_retry(rung) == scheduler.has_retry(rung)
 
-  entered = scheduler.entered
-  live = scheduler.live
+  entered = scheduler.entered()
+  live = scheduler.live()
   crashes_leave_gaps(scheduler.paths, rung, plan.retries)
   waiting_retries_are_due(scheduler, rung)
   if live[rung] < entered[rung] {
@@ -73,16 +73,16 @@ proof fn starters_are_paid_for<Candidate: Owned>(scheduler: Scheduler<Candidate>
   require scheduler.is_on_course()
   require every path in scheduler.paths { not awaits_retry(path, plan.retries) }
 
-  claim scheduler.entered == scheduler.live
+  claim scheduler.entered() == scheduler.live()
   claim scheduler.spent + scheduler.reserved + scheduler.held_back()
-    == pacing.effort_from(plan, scheduler.entered[0], plan.rungs.size)
+    == pacing.effort_from(plan, scheduler.entered()[0], plan.rungs.size)
 
   // Nobody has failed, so only a retry that's waiting could leave a place empty.
-  prove every rung, count in scheduler.live { count == scheduler.entered[rung] } by {
+  prove every rung, count in scheduler.live() { count == scheduler.entered()[rung] } by {
     crashes_leave_gaps(scheduler.paths, rung, plan.retries)
   }
 
-  pacing.owed_completes_the_search(plan, scheduler.entered, scheduler.live, plan.rungs.size)
+  pacing.owed_completes_the_search(plan, scheduler.entered(), scheduler.live(), plan.rungs.size)
 }
 
 // And a newcomer then only fits if the budget covers a whole search with one more starter.
@@ -92,14 +92,14 @@ proof fn newcomer_is_paid_for<Candidate: Owned>(scheduler: Scheduler<Candidate>)
   require scheduler.is_on_course(), scheduler.fits(0)
   require every path in scheduler.paths { not awaits_retry(path, plan.retries) }
 
-  claim pacing.effort_from(plan, scheduler.entered[0] + 1, plan.rungs.size) <= plan.budget
+  claim pacing.effort_from(plan, scheduler.entered()[0] + 1, plan.rungs.size) <= plan.budget
 
-  live = scheduler.live
+  live = scheduler.live()
   starters_are_paid_for(scheduler)
   pacing.extra_job_adds_its_price(plan, live, 0, plan.rungs.size)
   pacing.owed_completes_the_search(
     plan,
-    scheduler.entered,
+    scheduler.entered(),
     live.with_item_at(0, live[0] + 1),
     plan.rungs.size,
   )

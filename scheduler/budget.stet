@@ -28,12 +28,12 @@ pub fn Scheduler.available(self) -> Int {
 pub fn Scheduler.held_back(self) -> Int {
   claim never panics
   claim result
-    == if @plan.paced { pacing.owed(@plan, @entered, @live, @plan.rungs.size) } else { 0 }
+    == if @plan.paced { pacing.owed(@plan, @entered(), @live(), @plan.rungs.size) } else { 0 }
   claim result >= 0 and @spent + @reserved + result <= @plan.budget
 
   if not @plan.paced { return 0 }
-  proof counts_are_sound(@plan, @entered, @live, @paths)
-  pacing.cost_to_fill(@plan, @entered, @live, @available())
+  proof counts_are_sound(@plan, @entered(), @live(), @paths)
+  pacing.cost_to_fill(@plan, @rungs, @available())
     else panic("the budget always covers the effort that's held back")
 }
 
@@ -50,7 +50,7 @@ pub fn Scheduler.set_budget(edit self, budget: Int) fails BudgetError {
   claim if succeeds { @plan.budget == budget }
 
   // Nothing is lost.
-  claim identical(@paths, old @paths) and identical(@rankings, old @rankings)
+  claim identical(@paths, old @paths) and identical(@rungs, old @rungs)
   claim @spent == old @spent and @reserved == old @reserved
   claim @held_back() == (old self).held_back()
 
@@ -64,7 +64,7 @@ pub fn Scheduler.set_budget(edit self, budget: Int) fails BudgetError {
   committed = @spent + @reserved + @held_back()
   if budget < committed { fail :below_committed(committed) }
 
-  proof pacing.budget_changes_no_cost(@plan, budget, @entered, @live, @plan.rungs.size)
+  proof pacing.budget_changes_no_cost(@plan, budget, @entered(), @live(), @plan.rungs.size)
   proof if @is_on_course() and not has_retry_waiting { starters_are_paid_for(self) }
   @plan.budget = budget
 }

@@ -19,6 +19,10 @@ spec fn is_ranking_of(ranked: Ranking, all: [Path], rung: Int) -> Bool {
     }
 }
 
+spec fn Scheduler.entered(self) -> [Int] { entered_counts(@rungs) }
+
+spec fn Scheduler.live(self) -> [Int] { live_counts(@rungs) }
+
 spec fn are_counts_of(entered: [Int], live: [Int], all: [Path]) -> Bool {
   (every rung, count in entered { count == count_entered(all, rung) })
     and every rung, count in live { count == count_live(all, rung) }

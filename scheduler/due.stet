@@ -75,7 +75,7 @@ spec fn Scheduler.is_job_of(self, job: Job) -> Bool {
 // The first candidate that qualifies for this rung, of those whose paths are wanted. Everyone
 // qualifies for rung 0, in order of id. For any other, the top of the rung below does, best first.
 fn Scheduler.first_qualified(self, rung: Size, is_wanted: pure fn(Path) -> Bool) -> Size? {
-  require rung < @rankings.size
+  require rung < @rungs.size
   claim if result is some(id) {
     id < @paths.size and is_wanted(@paths[id]) and (rung == 0 or @is_in_top(id, rung - 1))
   }
@@ -88,7 +88,7 @@ fn Scheduler.first_qualified(self, rung: Size, is_wanted: pure fn(Path) -> Bool)
 
   if rung == 0 { return try @paths.find_where(is_wanted) }
 
-  below = @rankings[rung - 1]
+  below = @rungs[rung - 1].ranking
   top = below.entries[..below.top_size(@plan.top)]
   proof positions_are_ranks(below, @paths, rung - 1)
   top.first_where(entry => is_wanted(@paths[entry.candidate]))?.candidate

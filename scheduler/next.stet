@@ -92,13 +92,17 @@ pub fn Scheduler.next(edit self) -> Step {
   if step is :run(job) {
     proof if @is_on_course() and job.rung == 0 and job.retry == 0 { newcomer_is_paid_for(self) }
     proof paths.next_rung_has_only_crashes(@paths[job.candidate], job.rung)
+    proof counts_are_bounded(self, job.rung)
+
     @paths[job.candidate].start(job)
-    proof other_rankings_stand(@rankings, old @paths, job.candidate, @paths[job.candidate])
-    proof job_joins_counts(@plan, @entered, @live, before.paths, job, @paths[job.candidate])
-    proof pacing.extra_job_adds_its_price(@plan, @live, job.rung, @plan.rungs.size)
+    @rungs[job.rung].start(job)
     @reserved += job.cost()
-    @live[job.rung] += 1
-    if job.retry == 0 { @entered[job.rung] += 1 } else { @retries_waiting[job.rung] -= 1 }
+
+    spec path = @paths[job.candidate]
+    proof other_rankings_stand(before.rungs, before.paths, job.candidate, path)
+    proof job_joins_counts(@plan, before.entered(), before.live(), before.paths, job, path)
+    proof start_changes_counts(before.rungs, @rungs, job)
+    proof pacing.extra_job_adds_its_price(@plan, before.live(), job.rung, @plan.rungs.size)
   }
 
   step

@@ -7,7 +7,7 @@ part of halving
 fn Scheduler.choose_paced(self) -> Step {
   proved require @plan.paced
   claim @is_paced_choice(result)
-  claim if result is :run(job) { @is_job_of(job) }
+  claim if result is :run(job) { @is_job_of(job) and job.cost() <= @available() }
   claim if result is not :run(_) { (result is :wait) == (@reserved > 0) }
 
   var ending = Ending.out_of_candidates
@@ -16,7 +16,7 @@ fn Scheduler.choose_paced(self) -> Step {
     invariant (ending is :out_of_budget) == any below in 0..rung { @has_retry(below) }
 
     proof waiting_retries_are_due(self, rung)
-    if @retries_waiting[rung] == 0 { continue }
+    if @rungs[rung].retries_waiting == 0 { continue }
 
     // If this retry doesn't fit, nor would any other on its rung.
     retry = @first_retry(rung) else continue
@@ -24,7 +24,7 @@ fn Scheduler.choose_paced(self) -> Step {
     ending = :out_of_budget
   }
 
-  if @first_entrant(0) is some(newcomer) {
+  if @first_newcomer() is some(newcomer) {
     if @has_room_for(newcomer) { return :run(newcomer) }
     ending = :out_of_budget
   }
@@ -33,9 +33,10 @@ fn Scheduler.choose_paced(self) -> Step {
   for rung in 1..@plan.rungs.size {
     invariant every below in 0..rung { not @has_allowed(below) }
 
-    has_place = @entered[rung] < @rankings[rung - 1].top_size(@plan.top)
+    has_place = @rungs[rung - 1].ranking.top_is_larger_than(@rungs[rung].entered, @plan.top)
     prove has_place == @has_free_place(rung)
-    if has_place and @first_entrant(rung) is some(promotion) { return :run(promotion) }
+    proof if has_place { free_place_is_paid_for(self, rung) }
+    if has_place and @first_promotion(rung) is some(promotion) { return :run(promotion) }
   }
 
   if @reserved > 0 { :wait } else { :done(ending) }
@@ -59,7 +60,7 @@ fn Scheduler.first_retry(self, rung: Size) -> Job? {
   candidate = if rung == 0 {
     try @paths.find_where(path => path.is_ready_to_retry(0, @plan.retries))
   } else {
-    below = @rankings[rung - 1].entries
+    below = @rungs[rung - 1].ranking.entries
     first =
       try below.first_where(entry => @paths[entry.candidate].is_ready_to_retry(rung, @plan.retries))
     first.candidate
@@ -68,18 +69,18 @@ fn Scheduler.first_retry(self, rung: Size) -> Job? {
   @job_for(candidate, rung)
 }
 
-// The first job that's due to someone who is new to this rung: a newcomer's, or a promotion.
-fn Scheduler.first_entrant(self, rung: Size) -> Job? {
-  require rung < @plan.rungs.size
-  claim if result is some(job) {
-    job.rung == rung and job.retry == 0 and @is_job_of(job) and @is_due(job.candidate, rung)
-  }
+// The job of the first candidate that has yet to start.
+fn Scheduler.first_newcomer(self) -> Job? {
+  claim @is_first_entrant(result, 0)
 
-  claim every id, path in @paths {
-    if @is_due(id, rung) and not is_retry(path) {
-      result is some(job) and (job.candidate == id or @goes_before(job.candidate, id, rung))
-    }
-  }
+  candidate = try @paths.find_where(path => path.is_ready_to_enter(0))
+  @job_for(candidate, 0)
+}
+
+// The first promotion that's due on this rung, whether or not there's a place for it.
+fn Scheduler.first_promotion(self, rung: Size) -> Job? {
+  require 0 < rung < @plan.rungs.size
+  claim @is_first_entrant(result, rung)
 
   candidate = try @first_qualified(rung, path => path.is_ready_to_enter(rung))
   @job_for(candidate, rung)
@@ -90,13 +91,13 @@ fn Scheduler.has_room_for(self, job: Job) -> Bool {
   proved require @plan.paced and @is_job_of(job) and @is_due(job.candidate, job.rung)
   proved require not is_promotion(@paths[job.candidate])
   claim result == @fits(job.rung)
+  claim if result { job.cost() <= @available() }
 
-  proof counts_are_sound(@plan, @entered, @live, @paths)
-  proof pacing.extra_job_is_sound(@plan, @entered, @live, job.rung)
+  proof counts_are_sound(@plan, @entered(), @live(), @paths)
+  proof pacing.extra_job_is_sound(@plan, @entered(), @live(), job.rung)
+  proof counts_are_bounded(self, 0)
   left = @available() - job.cost()
-  var live = copy @live
-  live[job.rung] += 1
-  left >= 0 and pacing.cost_to_fill(@plan, @entered, live, left) is not none
+  left >= 0 and pacing.cost_to_fill(@plan, @rungs, left, extra_job_on: job.rung) is not none
 }
 
 // The claims above are written in terms of these definitions, which are never compiled.
@@ -139,8 +140,8 @@ spec fn Scheduler.has_free_place(self, rung: Int) -> Bool {
 // Whether effort spent, reserved and held back would fit the budget, with a newcomer or a retry
 // running on this rung.
 spec fn Scheduler.fits(self, rung: Int) -> Bool {
-  count = @live.get(rung) else return false
-  held = pacing.owed(@plan, @entered, @live.with_item_at(rung, count + 1), @plan.rungs.size)
+  count = @live().get(rung) else return false
+  held = pacing.owed(@plan, @entered(), @live().with_item_at(rung, count + 1), @plan.rungs.size)
 
   @spent + @reserved + @plan.price(rung) + held <= @plan.budget
 }
@@ -179,4 +180,16 @@ spec fn are_within_places(plan: Plan, all: [Path]) -> Bool {
   every rung in 1..plan.rungs.size {
     count_entered(all, rung) <= plan.top.portion(count_scored(all, rung - 1))
   }
+}
+
+// Whether this is the first job that's due to someone new to the rung, or none if there's none.
+spec fn Scheduler.is_first_entrant(self, found: Job?, rung: Int) -> Bool {
+  (if found is some(job) {
+    job.rung == rung and job.retry == 0 and @is_job_of(job) and @is_due(job.candidate, rung)
+  })
+    and every id, path in @paths {
+      if @is_due(id, rung) and not is_retry(path) {
+        found is some(job) and (job.candidate == id or @goes_before(job.candidate, id, rung))
+      }
+    }
 }

@@ -64,32 +64,38 @@ fn Scheduler.settle(edit self, trial: Trial) fails ReportError {
   if not 0 <= trial.used <= job.cost() { fail :bad_effort }
 
   spec before = self
+  proof counts_are_bounded(self, job.rung)
+
   @paths[job.candidate].finish(trial)
-  prove if is_smooth(@paths) { is_smooth(before.paths) and is_smooth_trial(trial) } by {
-    last_trial_was_smooth(before.paths, job.candidate, @paths[job.candidate], trial)
+  match trial.outcome {
+    :scored(score) => @rungs[job.rung].score(job, score)
+    :crashed => @rungs[job.rung].crash(job, @plan.retries)
   }
 
-  proof job_leaves_counts(@plan, @entered, @live, before.paths, job, @paths[job.candidate])
   @reserved -= job.cost()
   @spent += trial.used
-  if trial.outcome is :scored(score) {
-    @rankings[job.rung].add(Entry { candidate: job.candidate, score })
-    proof new_score_joins_ranking(
-      before.rankings[job.rung],
-      @rankings[job.rung],
+
+  spec path = @paths[job.candidate]
+  prove if is_smooth(@paths) { is_smooth(before.paths) and is_smooth_trial(trial) } by {
+    last_trial_was_smooth(before.paths, job.candidate, path, trial)
+  }
+
+  proof other_rankings_stand(before.rungs, before.paths, job.candidate, path)
+  proof job_leaves_counts(@plan, before.entered(), before.live(), before.paths, job, path)
+  proof one_rung_changes_counts(before.rungs, job.rung, @rungs[job.rung])
+  proof if trial.outcome is :scored(score) {
+    new_score_joins_ranking(
+      before.rungs[job.rung].ranking,
+      @rungs[job.rung].ranking,
       before.paths,
-      @paths[job.candidate],
+      path,
       job.rung,
       Entry { candidate: job.candidate, score },
     )
   } else {
-    @live[job.rung] -= 1
-    proof pacing.extra_job_adds_its_price(@plan, @live, job.rung, @plan.rungs.size)
-    prove @live.with_item_at(job.rung, @live[job.rung] + 1) == before.live
-    if job.retry < @plan.retries { @retries_waiting[job.rung] += 1 }
+    pacing.extra_job_adds_its_price(@plan, live_counts(@rungs), job.rung, @plan.rungs.size)
+    prove live_counts(@rungs).with_item_at(job.rung, @rungs[job.rung].live + 1) == before.live()
   }
-
-  proof other_rankings_stand(before.rankings, before.paths, job.candidate, @paths[job.candidate])
 }
 
 // The claims above are written in terms of these definitions, which are never compiled.

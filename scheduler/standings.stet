@@ -36,8 +36,8 @@ pub fn Scheduler.leader(self) -> Leader? {
       }
   }
 
-  for rung in reverse 0..@rankings.size {
-    best = @rankings[rung].entries.first() else continue
+  for rung in reverse 0..@rungs.size {
+    best = @rungs[rung].ranking.entries.first() else continue
     return Leader { candidate: best.candidate, rung, score: best.score }
   }
 
@@ -75,11 +75,11 @@ fn Scheduler.standing_order(self) -> List<Size> {
   claim result.size == @paths.size
 
   var order = List<Size>()
-  for rung in reverse 0..@rankings.size {
+  for rung in reverse 0..@rungs.size {
     // Those who got further are already listed.
     invariant @is_in_order(order)
 
-    for at, entry in @rankings[rung].entries {
+    for at, entry in @rungs[rung].ranking.entries {
       // So are this rung's better scores, and everyone listed stands above all who are left.
       invariant @is_in_order(order)
       invariant every id in order { @paths[id].scores.size > rung }
@@ -87,9 +87,9 @@ fn Scheduler.standing_order(self) -> List<Size> {
         if path.scores.size > rung + 1 { order.has(id) }
       }
 
-      invariant every done in @rankings[rung].entries[..at] { order.has(done.candidate) }
+      invariant every done in @rungs[rung].ranking.entries[..at] { order.has(done.candidate) }
       invariant every id in order {
-        every left in @rankings[rung].entries[at..] {
+        every left in @rungs[rung].ranking.entries[at..] {
           if @paths[left.candidate].scores.size == rung + 1 { @stands_above(id, left.candidate) }
         }
       }
