@@ -78,7 +78,7 @@ pub type Scheduler<Candidate: Owned> {
 
   // With free crashes and whole costs, those counts account for all the effort.
   claim if is_smooth(@paths) {
-    @spent + @reserved == pacing.effort_of(@plan, live_counts(@rungs), @plan.rungs.size)
+    @spent + @reserved == pacing.cost_of_jobs(@plan, live_counts(@rungs), @plan.rungs.size)
   }
 
   // Each rung's ranking holds the scores that were reported on that rung, and no others.

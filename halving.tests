@@ -184,7 +184,7 @@ test "a retry replaces the crashed job, whose late score is refused" {
   expect scheduler.next_job().candidate == 1
 }
 
-test "retries are counted afresh on each rung, and a candidate that runs out keeps its place" {
+test "retries are counted afresh on each rung, and a failed promotion isn't passed on" {
   var scheduler = search(3, Plan { ..plan_with(100), retries: 1 })
   scheduler.report_crash(scheduler.next_job())
   scheduler.run_batch([0.9, 0.1, 0.2])
@@ -197,7 +197,7 @@ test "retries are counted afresh on each rung, and a candidate that runs out kee
   expect scheduler.next() == :done(:out_of_candidates)
 }
 
-test "a promotion isn't retried once its candidate has dropped out of the top" {
+test "without pacing, a promotion isn't retried while its candidate is out of the top" {
   var scheduler = search(4, Plan { ..plan_with(100), retries: 1 })
   late = scheduler.next_job()
   scheduler.run_batch([0.1, 0.2, 0.3])

@@ -9,8 +9,8 @@ import ./rung { Rung, entered_counts, live_counts }
 // How a paced search ends: the number of scores on each rung, and the effort spent on them all.
 pub data Forecast { scores: List<Int>, effort: Int }
 
-// The cost of filling every place, present or still to open, or none if that's over the limit. To
-// ask what it would be with a newcomer or a retry running too, give that job's rung.
+// The cost of filling every place, present or still to open, or none if that's over the limit.
+// Claims call it `owed`. To count a newcomer or a retry as if it were running, give its rung.
 pub fn cost_to_fill(plan: Plan, rungs: [Rung], limit: Int, extra_job_on: Size? = none) -> Int? {
   spec entered = entered_counts(rungs)
   spec live = with_extra_job(live_counts(rungs), extra_job_on)
@@ -46,7 +46,8 @@ pub fn largest_search(plan: Plan, candidates: Int) -> Forecast {
   proof nobody_costs_nothing(plan, plan.rungs.size)
   while low < high {
     invariant 0 <= low <= high <= candidates and is_search_of(best, plan, low)
-    invariant high == candidates or effort_from(plan, high + 1, plan.rungs.size) > plan.budget
+    invariant high == candidates
+      or whole_search_effort(plan, high + 1, plan.rungs.size) > plan.budget
     decreases high - low
 
     middle = high - (high - low) / 2
@@ -64,13 +65,14 @@ pub fn largest_search(plan: Plan, candidates: Int) -> Forecast {
 // The search that starts this many and fills every place, or none if the budget can't cover it.
 fn whole_search(plan: Plan, starters: Int) -> Forecast? {
   proved require plan.is_valid() and starters >= 0
-  claim (result is not none) == (effort_from(plan, starters, plan.rungs.size) <= plan.budget)
+  claim (result is not none)
+    == (whole_search_effort(plan, starters, plan.rungs.size) <= plan.budget)
   claim if result is some(search) { is_search_of(search, plan, starters) }
 
   var scores = List<Int>(), effort = 0, count = starters
   for rung in 0..plan.rungs.size {
-    invariant count == scores_from(plan, starters, rung) and scores.size == rung
-    invariant effort == effort_from(plan, starters, rung) <= plan.budget
+    invariant count == whole_search_scores(plan, starters, rung) and scores.size == rung
+    invariant effort == whole_search_effort(plan, starters, rung) <= plan.budget
 
     proof more_rungs_cost_more(plan, starters, rung + 1, plan.rungs.size)
     effort = try add_jobs(effort, count, plan.cost(rung), plan.budget)
@@ -116,7 +118,8 @@ pub spec fn expected_on(plan: Plan, entered: [Int], live: [Int], rung: Int) -> I
   so_far + plan.top.portion(expected_on(plan, entered, live, rung - 1)) - (entered.get(rung) else 0)
 }
 
-// The cost of the jobs that it takes to get there, on the first so many rungs.
+// The definition behind `cost_to_fill`, and so behind the effort held back: the cost of the jobs
+// that it takes to get those scores, on the first so many rungs.
 pub spec fn owed(plan: Plan, entered: [Int], live: [Int], rungs: Int) -> Int {
   if rungs <= 1 { return 0 }
   rung = rungs - 1
@@ -125,31 +128,37 @@ pub spec fn owed(plan: Plan, entered: [Int], live: [Int], rungs: Int) -> Int {
 }
 
 // The whole cost of these numbers of jobs, on the first so many rungs.
-pub spec fn effort_of(plan: Plan, jobs: [Int], rungs: Int) -> Int {
+pub spec fn cost_of_jobs(plan: Plan, jobs: [Int], rungs: Int) -> Int {
   if rungs <= 0 { return 0 }
   rung = rungs - 1
-  effort_of(plan, jobs, rung) + (jobs.get(rung) else 0) * plan.price(rung)
+  cost_of_jobs(plan, jobs, rung) + (jobs.get(rung) else 0) * plan.price(rung)
 }
 
-// How many scores a rung gets, if this many start, every place is filled and nothing crashes.
-pub spec fn scores_from(plan: Plan, starters: Int, rung: Int) -> Int {
+// How many scores a rung gets in a whole search, which is one in which this many start, every place
+// is filled and nothing crashes.
+pub spec fn whole_search_scores(plan: Plan, starters: Int, rung: Int) -> Int {
   claim if plan.is_valid() and starters >= 0 { result >= 0 }
 
-  if rung <= 0 { starters } else { plan.top.portion(scores_from(plan, starters, rung - 1)) }
+  if rung <= 0 {
+    starters
+  } else {
+    plan.top.portion(whole_search_scores(plan, starters, rung - 1))
+  }
 }
 
-// What those scores cost, on the first so many rungs.
-pub spec fn effort_from(plan: Plan, starters: Int, rungs: Int) -> Int {
+// What a whole search costs, on the first so many rungs.
+pub spec fn whole_search_effort(plan: Plan, starters: Int, rungs: Int) -> Int {
   if rungs <= 0 { return 0 }
   rung = rungs - 1
-  effort_from(plan, starters, rung) + scores_from(plan, starters, rung) * plan.price(rung)
+  whole_search_effort(plan, starters, rung)
+    + whole_search_scores(plan, starters, rung) * plan.price(rung)
 }
 
 // Whether this is the search with that many starters, and the budget covers it.
 pub spec fn is_search_of(search: Forecast, plan: Plan, starters: Int) -> Bool {
-  search.effort == effort_from(plan, starters, plan.rungs.size) <= plan.budget
+  search.effort == whole_search_effort(plan, starters, plan.rungs.size) <= plan.budget
     and search.scores.size == plan.rungs.size
-    and every rung, scores in search.scores { scores == scores_from(plan, starters, rung) }
+    and every rung, scores in search.scores { scores == whole_search_scores(plan, starters, rung) }
 }
 
 // Whether the budget covers this search, and either everyone starts or one more wouldn't fit.
@@ -158,5 +167,6 @@ pub spec fn is_forecast(search: Forecast, plan: Plan, candidates: Int) -> Bool {
 
   0 <= starters <= candidates
     and is_search_of(search, plan, starters)
-    and (starters == candidates or effort_from(plan, starters + 1, plan.rungs.size) > plan.budget)
+    and (starters == candidates
+      or whole_search_effort(plan, starters + 1, plan.rungs.size) > plan.budget)
 }

@@ -11,12 +11,21 @@ pub fn Fraction.new(numerator: Int, denominator: Int) -> Fraction {
   Fraction { numerator, denominator }
 }
 
-// This fraction of a count, rounded down.
+// This fraction of a count, rounded down. Claims call it `portion`.
 internal fn Fraction.share_of(self, count: Int) -> Int {
   require 0 < @numerator <= @denominator, count >= 0
   claim result == @portion(count)
 
   Int(i128(count) * @numerator / @denominator)
+}
+
+// The definition behind `share_of`, for claims to use: this fraction of any count, rounded down.
+internal spec fn Fraction.portion(self, count: Int) -> Int {
+  opaque
+
+  claim if @is_valid() and count >= 0 { 0 <= result <= count }
+
+  if @is_valid() { count * @numerator / @denominator } else { 0 }
 }
 
 // Effort is a whole number, in any unit that suits the trials, such as epochs, samples or seconds.
@@ -107,7 +116,7 @@ internal fn Plan.head_start(self, rung: Size) -> Int {
   if @resumes and rung > 0 { @rungs[rung - 1] } else { 0 }
 }
 
-// What a job on this rung costs.
+// What a job on this rung costs. Claims call it `price`.
 internal fn Plan.cost(self, rung: Size) -> Int {
   require rung < @rungs.size, 0 <= @head_start(rung) <= @rungs[rung]
   claim result == @price(rung)
@@ -115,13 +124,12 @@ internal fn Plan.cost(self, rung: Size) -> Int {
   @rungs[rung] - @head_start(rung)
 }
 
-// The fraction of any count, rounded down.
-internal spec fn Fraction.portion(self, count: Int) -> Int {
-  opaque
+// The definition behind `cost`, for claims to use: the effort that the plan gives a job on a rung.
+internal spec fn Plan.price(self, rung: Int) -> Int {
+  claim if @is_valid() and 0 <= rung < @rungs.size { result > 0 }
 
-  claim if @is_valid() and count >= 0 { 0 <= result <= count }
-
-  if @is_valid() { count * @numerator / @denominator } else { 0 }
+  to = @rungs.get(rung) else return 0
+  if @resumes and rung > 0 { to - @rungs[rung - 1] } else { to }
 }
 
 // The portion is the largest number that's no more than the fraction of the count.
@@ -133,12 +141,4 @@ internal proof fn portion_rounds_down(top: Fraction, count: Int, number: Int) {
 internal proof fn portion_grows(top: Fraction, fewer: Int, more: Int) {
   require top.is_valid(), 0 <= fewer <= more
   claim top.portion(fewer) <= top.portion(more)
-}
-
-// The effort that the plan gives a job on this rung.
-internal spec fn Plan.price(self, rung: Int) -> Int {
-  claim if @is_valid() and 0 <= rung < @rungs.size { result > 0 }
-
-  to = @rungs.get(rung) else return 0
-  if @resumes and rung > 0 { to - @rungs[rung - 1] } else { to }
 }

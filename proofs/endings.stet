@@ -99,12 +99,14 @@ proof fn smooth_ending_is_forecast<Candidate: Owned>(scheduler: Scheduler<Candid
     entrants_have_scored(all, rung)
   }
 
-  prove every rung in 0..rungs { live[rung] == pacing.scores_from(plan, starters, rung) }
+  prove every rung in 0..rungs {
+    live[rung] == pacing.whole_search_scores(plan, starters, rung)
+  }
 
   pacing.owed_completes_the_search(plan, entered, live, rungs)
 
   // The effort spent is that of a whole search with this many starters.
-  prove scheduler.spent == pacing.effort_from(plan, starters, rungs)
+  prove scheduler.spent == pacing.whole_search_effort(plan, starters, rungs)
   if all.find_where(path => path.scores.is_empty()) is some(id) {
     entrants_have_scored(all, 0)
 
@@ -115,7 +117,7 @@ proof fn smooth_ending_is_forecast<Candidate: Owned>(scheduler: Scheduler<Candid
   }
 
   // So it's the largest search that the budget covers, as a forecast is.
-  prove starters == all.size or pacing.effort_from(plan, starters + 1, rungs) > plan.budget
+  prove starters == all.size or pacing.whole_search_effort(plan, starters + 1, rungs) > plan.budget
   prove every expected: Forecast {
     if pacing.is_forecast(expected, plan, all.size) { expected.scores[0] == starters }
   } by {

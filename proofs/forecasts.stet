@@ -4,15 +4,15 @@ part of pacing
 
 pub proof fn nobody_costs_nothing(plan: Plan, rungs: Int) {
   require plan.is_valid(), rungs >= 0
-  claim effort_from(plan, 0, rungs) == 0
-  claim every rung in 0..=rungs { scores_from(plan, 0, rung) == 0 }
+  claim whole_search_effort(plan, 0, rungs) == 0
+  claim every rung in 0..=rungs { whole_search_scores(plan, 0, rung) == 0 }
 
   if rungs > 0 { nobody_costs_nothing(plan, rungs - 1) }
 }
 
 proof fn more_rungs_cost_more(plan: Plan, starters: Int, fewer: Int, more: Int) {
   require plan.is_valid(), starters >= 0, 0 <= fewer <= more <= plan.rungs.size
-  claim 0 <= effort_from(plan, starters, fewer) <= effort_from(plan, starters, more)
+  claim 0 <= whole_search_effort(plan, starters, fewer) <= whole_search_effort(plan, starters, more)
 
   if more > 0 {
     more_rungs_cost_more(plan, starters, min(fewer, more - 1), more - 1)
@@ -21,8 +21,8 @@ proof fn more_rungs_cost_more(plan: Plan, starters: Int, fewer: Int, more: Int) 
 
 pub proof fn more_starters_cost_more(plan: Plan, fewer: Int, more: Int, rungs: Int) {
   require plan.is_valid(), 0 <= fewer <= more, 0 <= rungs <= plan.rungs.size
-  claim scores_from(plan, fewer, rungs) <= scores_from(plan, more, rungs)
-  claim effort_from(plan, fewer, rungs) <= effort_from(plan, more, rungs)
+  claim whole_search_scores(plan, fewer, rungs) <= whole_search_scores(plan, more, rungs)
+  claim whole_search_effort(plan, fewer, rungs) <= whole_search_effort(plan, more, rungs)
 
   if rungs > 0 {
     rung = rungs - 1
@@ -32,8 +32,8 @@ pub proof fn more_starters_cost_more(plan: Plan, fewer: Int, more: Int, rungs: I
 
 pub proof fn extra_job_adds_its_price(plan: Plan, jobs: [Int], rung: Int, rungs: Int) {
   require 0 <= rung < jobs.size, rungs >= 0
-  claim effort_of(plan, jobs.with_item_at(rung, jobs[rung] + 1), rungs)
-    == effort_of(plan, jobs, rungs) + if rung < rungs { plan.price(rung) } else { 0 }
+  claim cost_of_jobs(plan, jobs.with_item_at(rung, jobs[rung] + 1), rungs)
+    == cost_of_jobs(plan, jobs, rungs) + if rung < rungs { plan.price(rung) } else { 0 }
 
   if rungs > 0 { extra_job_adds_its_price(plan, jobs, rung, rungs - 1) }
 }
@@ -42,9 +42,9 @@ pub proof fn extra_job_adds_its_price(plan: Plan, jobs: [Int], rung: Int, rungs:
 pub proof fn owed_completes_the_search(plan: Plan, entered: [Int], live: [Int], rungs: Int) {
   require entered.size == live.size, 1 <= rungs <= live.size
   require every rung in 1..live.size { entered[rung] == live[rung] }
-  claim expected_on(plan, entered, live, rungs - 1) == scores_from(plan, live[0], rungs - 1)
-  claim effort_of(plan, live, rungs) + owed(plan, entered, live, rungs)
-    == effort_from(plan, live[0], rungs)
+  claim expected_on(plan, entered, live, rungs - 1) == whole_search_scores(plan, live[0], rungs - 1)
+  claim cost_of_jobs(plan, live, rungs) + owed(plan, entered, live, rungs)
+    == whole_search_effort(plan, live[0], rungs)
 
   if rungs > 1 { owed_completes_the_search(plan, entered, live, rungs - 1) }
 }
@@ -52,7 +52,7 @@ pub proof fn owed_completes_the_search(plan: Plan, entered: [Int], live: [Int], 
 proof fn fewer_jobs_cost_less(plan: Plan, fewer: [Int], more: [Int], rungs: Int) {
   require plan.is_valid(), fewer.size == more.size, 0 <= rungs <= more.size == plan.rungs.size
   require every rung, count in fewer { count <= more[rung] }
-  claim effort_of(plan, fewer, rungs) <= effort_of(plan, more, rungs)
+  claim cost_of_jobs(plan, fewer, rungs) <= cost_of_jobs(plan, more, rungs)
 
   if rungs > 0 { fewer_jobs_cost_less(plan, fewer, more, rungs - 1) }
 }
@@ -63,8 +63,8 @@ pub proof fn owed_is_within_the_search(plan: Plan, entered: [Int], live: [Int]) 
 
   require is_sound(plan, entered, live), live[0] <= entered[0]
 
-  claim effort_of(plan, live, rungs) + owed(plan, entered, live, rungs)
-    <= effort_from(plan, entered[0], rungs)
+  claim cost_of_jobs(plan, live, rungs) + owed(plan, entered, live, rungs)
+    <= whole_search_effort(plan, entered[0], rungs)
 
   fewer_jobs_cost_less(plan, live, entered, rungs)
   fewer_live_owe_less(plan, entered, live, entered, rungs)

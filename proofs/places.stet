@@ -24,7 +24,7 @@ pub proof fn nothing_is_owed_at_first(plan: Plan, rungs: Int) {
 
   spec zeros = List.filled(plan.rungs.size, 0)
   claim owed(plan, zeros, zeros, rungs) == 0 and expected_on(plan, zeros, zeros, rungs - 1) == 0
-  claim effort_of(plan, zeros, rungs) == 0
+  claim cost_of_jobs(plan, zeros, rungs) == 0
 
   if rungs > 1 { nothing_is_owed_at_first(plan, rungs - 1) }
 }
@@ -112,9 +112,11 @@ pub proof fn budget_changes_no_cost(
   spec changed = Plan { ..plan, budget }
   claim expected_on(changed, entered, live, rungs) == expected_on(plan, entered, live, rungs)
   claim owed(changed, entered, live, rungs) == owed(plan, entered, live, rungs)
-  claim effort_of(changed, live, rungs) == effort_of(plan, live, rungs)
-  claim scores_from(changed, entered[0], rungs) == scores_from(plan, entered[0], rungs)
-  claim effort_from(changed, entered[0], rungs) == effort_from(plan, entered[0], rungs)
+  claim cost_of_jobs(changed, live, rungs) == cost_of_jobs(plan, live, rungs)
+  claim whole_search_scores(changed, entered[0], rungs)
+    == whole_search_scores(plan, entered[0], rungs)
+  claim whole_search_effort(changed, entered[0], rungs)
+    == whole_search_effort(plan, entered[0], rungs)
 
   if rungs > 0 {
     budget_changes_no_cost(plan, budget, entered, live, rungs - 1)

@@ -29,7 +29,7 @@ proof fn crashes_leave_gaps(all: [Path], rung: Int, retries: Int) {
 }
 
 // A retry only restores a job of the whole search, which the budget covers.
-proof fn retry_fits_on_course<Candidate: Owned>(scheduler: Scheduler<Candidate>, rung: Int) {
+proof fn budget_covers_a_retry<Candidate: Owned>(scheduler: Scheduler<Candidate>, rung: Int) {
   spec plan = scheduler.plan
 
   require scheduler.is_on_course(), 0 <= rung < plan.rungs.size
@@ -50,8 +50,8 @@ proof fn retry_fits_on_course<Candidate: Owned>(scheduler: Scheduler<Candidate>,
   }
 }
 
-// So if no retry is allowed, none is waiting.
-proof fn retries_fit_on_course<Candidate: Owned>(scheduler: Scheduler<Candidate>) {
+// So on course, a retry that's waiting on any rung is allowed.
+proof fn none_is_waiting_if_none_is_allowed<Candidate: Owned>(scheduler: Scheduler<Candidate>) {
   spec plan = scheduler.plan
 
   require scheduler.is_on_course()
@@ -62,7 +62,7 @@ proof fn retries_fit_on_course<Candidate: Owned>(scheduler: Scheduler<Candidate>
 
   if scheduler.paths.find_where(path => awaits_retry(path, plan.retries)) is some(id) {
     rung = scheduler.paths[id].scores.size
-    retry_fits_on_course(scheduler, rung)
+    budget_covers_a_retry(scheduler, rung)
   }
 }
 
@@ -75,7 +75,7 @@ proof fn starters_are_paid_for<Candidate: Owned>(scheduler: Scheduler<Candidate>
 
   claim scheduler.entered() == scheduler.live()
   claim scheduler.spent + scheduler.reserved + scheduler.held_back()
-    == pacing.effort_from(plan, scheduler.entered()[0], plan.rungs.size)
+    == pacing.whole_search_effort(plan, scheduler.entered()[0], plan.rungs.size)
 
   // Nobody has failed, so only a retry that's waiting could leave a place empty.
   prove every rung, count in scheduler.live() { count == scheduler.entered()[rung] } by {
@@ -92,7 +92,7 @@ proof fn newcomer_is_paid_for<Candidate: Owned>(scheduler: Scheduler<Candidate>)
   require scheduler.is_on_course(), scheduler.fits(0)
   require every path in scheduler.paths { not awaits_retry(path, plan.retries) }
 
-  claim pacing.effort_from(plan, scheduler.entered()[0] + 1, plan.rungs.size) <= plan.budget
+  claim pacing.whole_search_effort(plan, scheduler.entered()[0] + 1, plan.rungs.size) <= plan.budget
 
   live = scheduler.live()
   starters_are_paid_for(scheduler)

@@ -18,8 +18,8 @@ spec fn Scheduler.is_in_top(self, id: Int, rung: Int) -> Bool {
   path = @paths.get(id) else return false
   score = path.scores.get(rung) else return false
 
-  place = count_ahead(@paths, @plan.goal, rung, id, score) + 1
-  place * @plan.top.denominator <= count_scored(@paths, rung) * @plan.top.numerator
+  rank = count_ahead(@paths, @plan.goal, rung, id, score) + 1
+  rank * @plan.top.denominator <= count_scored(@paths, rung) * @plan.top.numerator
 }
 
 // Whether the candidate's next job would be its first on a rung above 0.

@@ -32,7 +32,7 @@ spec fn Scheduler.is_on_course(self) -> Bool {
   @plan.paced
     and is_smooth(@paths)
     and (every path in @paths { path.crashes <= @plan.retries })
-    and pacing.effort_from(@plan, @entered()[0], @plan.rungs.size) <= @plan.budget
+    and pacing.whole_search_effort(@plan, @entered()[0], @plan.rungs.size) <= @plan.budget
 }
 
 // Whether every crash was free, and every job that gave a score used its whole cost.

@@ -84,7 +84,7 @@ pub fn Scheduler.next(edit self) -> Step {
   step = if @plan.paced { @choose_paced() } else { @choose_unpaced() }
   proof if @plan.paced and step is not :run(_) { places_are_filled(self) }
   proof if @plan.paced and step is :done(:out_of_candidates) { no_retry_is_left(self) }
-  proof if @is_on_course() { retries_fit_on_course(self) }
+  proof if @is_on_course() { none_is_waiting_if_none_is_allowed(self) }
   proof if @plan.paced and step is :done(_) and is_smooth(@paths) and have_recovered(@paths) {
     smooth_ending_is_forecast(self)
   }

@@ -176,7 +176,7 @@ test "a retry is passed over if it would take the effort that's held back for a 
   expect scheduler.status(5) == :paused
 }
 
-test "a retry that fits keeps its turn" {
+test "a retry that fits goes before a promotion, and both are paid for" {
   var scheduler = tight_search()
   scheduler.report_crash(scheduler.job_of(5), used: 0)
   expect scheduler.ask() == [(5, 1), (4, 1)]
