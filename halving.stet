@@ -18,7 +18,10 @@ part scheduler/budget     // `available`, `held_back` and `set_budget`
 part scheduler/standings  // `status`, `leader` and `standings`
 part scheduler/forecast   // `forecast`, and when a search ends as it says
 part scheduler/counts     // What each rung's ranking and counts have to be
-part proofs/counts, proofs/endings, proofs/rankings, proofs/retries, proofs/standings
+
+// The lemmas that the prover needs.
+part proofs/budgets, proofs/counts, proofs/endings, proofs/on_course
+part proofs/rankings, proofs/retries, proofs/standings
 
 import ./pacing
 import ./path as paths

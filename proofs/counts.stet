@@ -165,31 +165,3 @@ proof fn job_leaves_counts(
     pacing.fewer_live_owe_less(plan, entered, now_live, live, plan.rungs.size)
   }
 }
-
-// If a search is smooth after a report, then so was that report, and so was the search before it.
-proof fn last_trial_was_smooth(all: [Path], id: Int, path: Path, trial: Trial) {
-  require 0 <= id < all.size, identical(path.trials, all[id].trials + [trial])
-  require is_smooth(all.with_item_at(id, path))
-  claim is_smooth(all) and is_smooth_trial(trial)
-}
-
-// Until its first job, a search has only its plan and its candidates to tell it from any other.
-internal proof fn nothing_has_happened<Candidate: Owned>(scheduler: Scheduler<Candidate>) {
-  spec plan = scheduler.plan
-  spec zeros = List.filled(plan.rungs.size, 0)
-
-  require every path in scheduler.paths { path.trials.is_empty() and path.running is none }
-
-  claim scheduler.spent == 0 and scheduler.reserved == 0 and scheduler.held_back() == 0
-  claim scheduler.entered() == zeros and scheduler.live() == zeros
-  claim every state in scheduler.rungs { state.ranking.entries.is_empty() }
-  claim every path in scheduler.paths {
-    path.scores.is_empty() and path.crashes == 0 and path.spent == 0
-  }
-
-  prove every path in scheduler.paths {
-    path.scores.is_empty() and path.crashes == 0 and path.spent == 0
-  }
-
-  pacing.nothing_is_owed_at_first(plan, plan.rungs.size)
-}

@@ -1,4 +1,4 @@
-// Lemmas about a search that has no job to hand out.
+// Lemmas about a paced search that allows no job.
 
 part of halving
 
@@ -129,30 +129,5 @@ proof fn smooth_ending_is_forecast<Candidate: Owned>(scheduler: Scheduler<Candid
     if other > starters {
       pacing.more_starters_cost_more(plan, starters + 1, other, rungs)
     }
-  }
-}
-
-// Who is due, and which places are free, doesn't depend on the budget.
-internal proof fn budget_brings_no_candidates<Candidate: Owned>(
-  ended: Scheduler<Candidate>,
-  changed: Scheduler<Candidate>,
-) {
-  spec plan = ended.plan
-  spec ending = Step.done(:out_of_candidates)
-
-  require if plan.paced { ended.is_paced_choice(ending) } else { ended.is_unpaced_choice(ending) }
-  require identical(changed.paths, ended.paths)
-  require changed.plan == Plan { ..plan, budget: changed.plan.budget }
-
-  claim every rung in 0..plan.rungs.size {
-    if plan.paced {
-      not changed.has_allowed(rung) and not changed.has_newcomer_or_retry(rung)
-    } else {
-      not changed.has_due(rung)
-    }
-  }
-
-  prove every id in 0..ended.paths.size {
-    every rung in 0..plan.rungs.size { changed.is_due(id, rung) == ended.is_due(id, rung) }
   }
 }

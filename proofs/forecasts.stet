@@ -1,4 +1,5 @@
-// Lemmas about the effort of a search in which every place is filled and nothing crashes.
+// Lemmas about the effort of a whole search, and how the jobs of one that's under way compare with
+// it, with or without crashes.
 
 part of pacing
 
