@@ -1,46 +1,28 @@
 import random
 import sim
 import tasks
+import ./tests/support/helpers { next_job, next_jobs, run_batch, search, unpaced }
 
-fn plan_with(budget: Int) -> Plan { Plan { budget, rungs: [2, 6, 18], goal: :highest } }
-
-// The candidates are their own ids.
-fn search(count: Size, take plan: Plan) -> Scheduler<Int> {
-  Scheduler(List.filled_by(count, id => id), plan)
-}
-
-fn Scheduler.next_job(edit self) -> Job {
-  :run(job) = @next() else panic("the test expects a job")
-  job
-}
-
-// Takes a job for each score, and only then reports them.
-fn Scheduler.run_batch(edit self, scores: [F64]) {
-  var jobs = List<Job>()
-  for _ in scores { jobs.push(@next_job()) }
-  for at, job in jobs { @report(job, scores[at]) }
-}
-
-expect search(3, plan_with(-1)) fails :negative_budget
+expect search(3, unpaced(-1, [2, 6, 18])) fails :negative_budget
 
 test "candidates start in order, without waiting for each other" {
-  var scheduler = Scheduler<Text>.new(["oak", "ash"], plan_with(100))
+  var scheduler = Scheduler<Text>.new(["oak", "ash"], unpaced(100, [2, 6, 18]))
   expect scheduler.next() == :run(Job { candidate: 0, rung: 0, from: 0, to: 2 })
-  expect scheduler.next_job().candidate == 1 and scheduler.candidate(1) == "ash"
+  expect next_job(edit scheduler).candidate == 1 and scheduler.candidate(1) == "ash"
   expect scheduler.next() == :wait
   expect (scheduler.spent, scheduler.reserved, scheduler.available()) == (0, 4, 96)
 }
 
 test "a search with no candidates or no budget is over at once" {
-  var empty = search(0, plan_with(100)), poor = search(3, plan_with(1))
+  var empty = search(0, unpaced(100, [2, 6, 18])), poor = search(3, unpaced(1, [2, 6, 18]))
   expect empty.next() == :done(:out_of_candidates)
   expect poor.next() == :done(:out_of_budget)
 }
 
 test "running jobs count against the budget, which can be used to the last unit" {
-  var scheduler = search(3, plan_with(4))
-  first = scheduler.next_job()
-  second = scheduler.next_job()
+  var scheduler = search(3, unpaced(4, [2, 6, 18]))
+  first = next_job(edit scheduler)
+  second = next_job(edit scheduler)
   expect scheduler.next() == :wait
 
   scheduler.report(second, 0.5)
@@ -51,31 +33,31 @@ test "running jobs count against the budget, which can be used to the last unit"
 }
 
 test "effort that a trial didn't use goes back to the budget" {
-  var scheduler = search(2, plan_with(3))
-  job = scheduler.next_job()
+  var scheduler = search(2, unpaced(3, [2, 6, 18]))
+  job = next_job(edit scheduler)
   expect scheduler.next() == :wait
 
   scheduler.report(job, 0.5, used: 1)
   expect scheduler.paths[0].spent == 1
-  expect scheduler.next_job().candidate == 1
+  expect next_job(edit scheduler).candidate == 1
 }
 
 test "the effort used is only a charge, so the next job starts from the end of the rung" {
-  var scheduler = search(3, Plan { ..plan_with(100), rungs: [10, 30] })
-  jobs = [scheduler.next_job(), scheduler.next_job(), scheduler.next_job()]
+  var scheduler = search(3, unpaced(100, [10, 30]))
+  jobs = next_jobs(edit scheduler, 3)
   expect scheduler.next() == :wait
 
   for job in jobs { scheduler.report(job, F64(job.candidate), used: 4) }
-  expect scheduler.next_job() == Job { candidate: 2, rung: 1, from: 10, to: 30 }
+  expect next_job(edit scheduler) == Job { candidate: 2, rung: 1, from: 10, to: 30 }
   expect scheduler.next() == :wait
   expect (scheduler.spent, scheduler.reserved, scheduler.available()) == (12, 20, 68)
 }
 
 test "a report that's refused changes nothing" {
-  var scheduler = search(3, plan_with(100))
-  ended = scheduler.next_job()
+  var scheduler = search(3, unpaced(100, [2, 6, 18]))
+  ended = next_job(edit scheduler)
   scheduler.report(ended, 0.5)
-  job = scheduler.next_job()
+  job = next_job(edit scheduler)
   before = copy scheduler
 
   expect scheduler.report(ended, 0.9) fails :not_running
@@ -89,8 +71,8 @@ test "a report that's refused changes nothing" {
 }
 
 test "of several faults, a NaN is named first, then a job that isn't running, then the effort" {
-  var scheduler = search(1, Plan { ..plan_with(100), rungs: [2] })
-  job = scheduler.next_job()
+  var scheduler = search(1, unpaced(100, [2]))
+  job = next_job(edit scheduler)
   changed = Job { ..job, retry: 1 }
   expect scheduler.report(changed, 0.0 / 0.0, used: 3) fails :not_a_number
   expect scheduler.report(changed, 1.0, used: 3) fails :not_running
@@ -106,49 +88,49 @@ test "a refusal says what was wrong with the report" {
 }
 
 test "the best of three is promoted before anyone new starts, and only once" {
-  var scheduler = search(9, plan_with(100))
-  scheduler.run_batch([0.1, 0.9, 0.5])
-  promotion = scheduler.next_job()
+  var scheduler = search(9, unpaced(100, [2, 6, 18]))
+  run_batch(edit scheduler, [0.1, 0.9, 0.5])
+  promotion = next_job(edit scheduler)
   expect promotion == Job { candidate: 1, rung: 1, from: 2, to: 6 }
-  expect scheduler.next_job().candidate == 3
+  expect next_job(edit scheduler).candidate == 3
 
   scheduler.report(promotion, 0.95)
-  expect scheduler.next_job().candidate == 4
+  expect next_job(edit scheduler).candidate == 4
 }
 
 test "a plan can prefer low scores, and pay for each rung in full" {
-  var scheduler = search(9, Plan { ..plan_with(100), goal: :lowest, resumes: false })
-  scheduler.run_batch([0.1, 0.9, 0.5])
-  expect scheduler.next_job() == Job { candidate: 0, rung: 1, from: 0, to: 6 }
+  var scheduler = search(9, Plan { ..unpaced(100, [2, 6, 18]), goal: :lowest, resumes: false })
+  run_batch(edit scheduler, [0.1, 0.9, 0.5])
+  expect next_job(edit scheduler) == Job { candidate: 0, rung: 1, from: 0, to: 6 }
   expect scheduler.reserved == 6
 }
 
 test "a slow trial holds nobody up, and can still earn a promotion" {
-  var scheduler = search(4, plan_with(100))
-  slow = scheduler.next_job()
-  scheduler.run_batch([0.1, 0.2, 0.3])
-  expect scheduler.next_job().candidate == 3
+  var scheduler = search(4, unpaced(100, [2, 6, 18]))
+  slow = next_job(edit scheduler)
+  run_batch(edit scheduler, [0.1, 0.2, 0.3])
+  expect next_job(edit scheduler).candidate == 3
   expect scheduler.next() == :wait
 
   scheduler.report(slow, 0.9)
-  expect scheduler.next_job() == Job { candidate: 0, rung: 1, from: 2, to: 6 }
+  expect next_job(edit scheduler) == Job { candidate: 0, rung: 1, from: 2, to: 6 }
 }
 
 test "a candidate that drops out of the top waits until the top has grown" {
-  var scheduler = search(6, plan_with(100))
-  late = scheduler.next_job()
-  scheduler.run_batch([0.1, 0.2, 0.3])
+  var scheduler = search(6, unpaced(100, [2, 6, 18]))
+  late = next_job(edit scheduler)
+  run_batch(edit scheduler, [0.1, 0.2, 0.3])
   scheduler.report(late, 0.9)
-  expect scheduler.next_job().candidate == 0
+  expect next_job(edit scheduler).candidate == 0
 
-  scheduler.run_batch([0.0, 0.0])
-  expect scheduler.next_job() == Job { candidate: 3, rung: 1, from: 2, to: 6 }
+  run_batch(edit scheduler, [0.0, 0.0])
+  expect next_job(edit scheduler) == Job { candidate: 3, rung: 1, from: 2, to: 6 }
 }
 
 test "a promotion that the budget can't cover makes way for a cheaper job" {
-  var scheduler = search(4, plan_with(9))
-  scheduler.run_batch([0.1, 0.2, 0.3])
-  job = scheduler.next_job()
+  var scheduler = search(4, unpaced(9, [2, 6, 18]))
+  run_batch(edit scheduler, [0.1, 0.2, 0.3])
+  job = next_job(edit scheduler)
   expect job == Job { candidate: 3, rung: 0, from: 0, to: 2 }
 
   scheduler.report(job, 0.0)
@@ -156,40 +138,40 @@ test "a promotion that the budget can't cover makes way for a cheaper job" {
 }
 
 test "nobody is promoted from a rung that's too small, or from the last one" {
-  var pair = search(2, plan_with(100)), flat = search(3, Plan { ..plan_with(100), rungs: [2] })
-  pair.run_batch([0.1, 0.2])
-  flat.run_batch([0.1, 0.2, 0.3])
+  var pair = search(2, unpaced(100, [2, 6, 18])), flat = search(3, unpaced(100, [2]))
+  run_batch(edit pair, [0.1, 0.2])
+  run_batch(edit flat, [0.1, 0.2, 0.3])
   expect pair.next() == :done(:out_of_candidates) and flat.next() == :done(:out_of_candidates)
 }
 
 test "a crash is charged in full unless it says otherwise, and doesn't count toward its rung" {
-  var scheduler = search(4, plan_with(100))
-  scheduler.report_crash(scheduler.next_job())
-  scheduler.report_crash(scheduler.next_job(), used: 0)
+  var scheduler = search(4, unpaced(100, [2, 6, 18]))
+  scheduler.report_crash(next_job(edit scheduler))
+  scheduler.report_crash(next_job(edit scheduler), used: 0)
   expect (scheduler.spent, scheduler.reserved) == (2, 0)
 
-  scheduler.run_batch([0.1, 0.2])
+  run_batch(edit scheduler, [0.1, 0.2])
   expect scheduler.next() == :done(:out_of_candidates)
 }
 
 test "a retry replaces the crashed job, whose late score is refused" {
-  var scheduler = search(2, Plan { ..plan_with(100), retries: 1 })
-  lost = scheduler.next_job()
+  var scheduler = search(2, unpaced(100, [2, 6, 18], retries: 1))
+  lost = next_job(edit scheduler)
   scheduler.report_crash(lost)
-  retry = scheduler.next_job()
+  retry = next_job(edit scheduler)
   expect retry == Job { ..lost, retry: 1 }
   expect scheduler.report(lost, 0.9) fails :not_running
 
   scheduler.report_crash(retry)
-  expect scheduler.next_job().candidate == 1
+  expect next_job(edit scheduler).candidate == 1
 }
 
 test "retries are counted afresh on each rung, and a failed promotion isn't passed on" {
-  var scheduler = search(3, Plan { ..plan_with(100), retries: 1 })
-  scheduler.report_crash(scheduler.next_job())
-  scheduler.run_batch([0.9, 0.1, 0.2])
+  var scheduler = search(3, unpaced(100, [2, 6, 18], retries: 1))
+  scheduler.report_crash(next_job(edit scheduler))
+  run_batch(edit scheduler, [0.9, 0.1, 0.2])
   for retry in 0..2 {
-    job = scheduler.next_job()
+    job = next_job(edit scheduler)
     expect job == Job { candidate: 0, rung: 1, from: 2, to: 6, retry }
     scheduler.report_crash(job)
   }
@@ -198,41 +180,41 @@ test "retries are counted afresh on each rung, and a failed promotion isn't pass
 }
 
 test "without pacing, a promotion isn't retried while its candidate is out of the top" {
-  var scheduler = search(4, Plan { ..plan_with(100), retries: 1 })
-  late = scheduler.next_job()
-  scheduler.run_batch([0.1, 0.2, 0.3])
-  promotion = scheduler.next_job()
+  var scheduler = search(4, unpaced(100, [2, 6, 18], retries: 1))
+  late = next_job(edit scheduler)
+  run_batch(edit scheduler, [0.1, 0.2, 0.3])
+  promotion = next_job(edit scheduler)
   scheduler.report(late, 0.9)
   scheduler.report_crash(promotion)
-  expect scheduler.next_job().candidate == 0
+  expect next_job(edit scheduler).candidate == 0
   expect scheduler.next() == :wait
 }
 
 test "the leader is on the highest rung, however good the scores below it are" {
-  var scheduler = search(4, plan_with(100))
+  var scheduler = search(4, unpaced(100, [2, 6, 18]))
   expect scheduler.leader() is none
 
-  scheduler.run_batch([0.1, 0.9, 0.5])
+  run_batch(edit scheduler, [0.1, 0.9, 0.5])
   expect scheduler.leader() == Leader { candidate: 1, rung: 0, score: 0.9 }
 
-  scheduler.run_batch([-5.0, 100.0])
+  run_batch(edit scheduler, [-5.0, 100.0])
   expect scheduler.leader() == Leader { candidate: 1, rung: 1, score: -5.0 }
 }
 
 test "a leader that crashes on the next rung keeps the score that it earned" {
-  var scheduler = search(3, plan_with(100))
-  scheduler.run_batch([0.1, 0.9, 0.5])
-  scheduler.report_crash(scheduler.next_job())
+  var scheduler = search(3, unpaced(100, [2, 6, 18]))
+  run_batch(edit scheduler, [0.1, 0.9, 0.5])
+  scheduler.report_crash(next_job(edit scheduler))
   expect scheduler.leader() == Leader { candidate: 1, rung: 0, score: 0.9 }
   expect scheduler.status(1) == :failed
 }
 
 test "the standings list everyone once, by rung and then by score" {
-  var scheduler = search(6, Plan { ..plan_with(100), rungs: [2, 6] })
-  scheduler.report_crash(scheduler.next_job())
-  scheduler.run_batch([0.1, 0.9, 0.5])
-  scheduler.run_batch([-5.0])
-  _ = scheduler.next_job()
+  var scheduler = search(6, unpaced(100, [2, 6]))
+  scheduler.report_crash(next_job(edit scheduler))
+  run_batch(edit scheduler, [0.1, 0.9, 0.5])
+  run_batch(edit scheduler, [-5.0])
+  _ = next_job(edit scheduler)
 
   rows = scheduler.standings().map(row => (row.candidate, row.status, row.path.scores))
   expect rows == [
@@ -247,7 +229,7 @@ test "the standings list everyone once, by rung and then by score" {
 
 // Rung r's scores are all moved by shifts[r], which keeps their order within the rung.
 fn search_shifted(goal: Goal, seed: u64, shifts: [i16; 3]) -> Scheduler<Int> {
-  var scheduler = search(18, Plan { ..plan_with(200), goal }), rng = random.new(seed)
+  var scheduler = search(18, Plan { ..unpaced(200, [2, 6, 18]), goal }), rng = random.new(seed)
   while scheduler.next() is :run(job) {
     scheduler.report(job, F64(rng.below(9) + shifts[job.rung]))
   }
@@ -274,8 +256,8 @@ test "no decision depends on how two rungs' scores compare" (
 unique type Network { epochs: Int }
 
 test "a candidate needn't be copyable, and can be trained in place" {
-  var scheduler = Scheduler<Network>.new([Network { epochs: 0 }], plan_with(100))
-  job = scheduler.next_job()
+  var scheduler = Scheduler<Network>.new([Network { epochs: 0 }], unpaced(100, [2, 6, 18]))
+  job = next_job(edit scheduler)
   scheduler.candidate(job.candidate).epochs += job.cost()
   expect scheduler.candidate(0).epochs == 2
 }
@@ -298,5 +280,5 @@ test "looking up an unknown id panics, and a known one doesn't" {
   sim.allow_panics(1)
   count = each(0, 3)
   id = each(0, 2, 3, 99)
-  expect panics_on(search(count, plan_with(100)), each(Lookup.all), id) == (id >= count)
+  expect panics_on(search(count, unpaced(100, [2, 6, 18])), each(Lookup.all), id) == (id >= count)
 }

@@ -1,5 +1,10 @@
 fn sample() -> Plan { Plan { budget: 100, rungs: [1, 3, 9], goal: :highest } }
 
+test "by default the top is a third, trials resume, and there are no retries and no pacing" {
+  plan = sample()
+  expect (plan.top, plan.resumes, plan.retries, plan.paced) == (Fraction(1, 3), true, 0, false)
+}
+
 test "the smallest and the largest settings are accepted" {
   Plan { budget: 0, rungs: [1], goal: :lowest, top: Fraction(1, 1) }.validate()
 

@@ -1,11 +1,8 @@
 // A job may be sent to a worker and rebuilt from its reply, which can hold anything.
 
-import halving { Job, Plan, Scheduler }
+import halving { Job, Scheduler }
 import json { Json }
-
-fn search() -> Scheduler<Text> {
-  Scheduler(["oak"], Plan { budget: 9, rungs: [2, 6], goal: :highest })
-}
+import ./support/helpers { next_job, search, unpaced }
 
 // A reply is the job's five numbers, in order. Returns whether it was accepted.
 fn Scheduler.report_reply(edit self, reply: [Int; 5]) -> Bool {
@@ -16,7 +13,7 @@ fn Scheduler.report_reply(edit self, reply: [Int; 5]) -> Bool {
 }
 
 test "a garbled reply is turned away, and the search goes on" {
-  var scheduler = search()
+  var scheduler = search(1, unpaced(9, [2, 6]))
   expect scheduler.next() is :run(_)
   before = copy scheduler
 
@@ -38,8 +35,8 @@ test "a garbled reply is turned away, and the search goes on" {
 data Reply is Json { job: Job }
 
 test "a job survives JSON, where a garbled one fails to decode" {
-  var scheduler = search()
-  :run(job) = scheduler.next() else panic("the test expects a job")
+  var scheduler = search(1, unpaced(9, [2, 6]))
+  job = next_job(edit scheduler)
   sent = json.encode(Reply { job })
   garbled = each(sent.replace(`"to":2`, `"to":0`), sent.replace(`"rung":0`, `"rung":-1`))
 
