@@ -1,8 +1,9 @@
 // Runs paced searches of 10,000 candidates, or as many as the argument says, with 64 jobs out at a
 // time. The budget can't cover them all, and any crash is free, so each must end as forecast.
 
-import halving { Job, Plan, Scheduler }
+import halving { Plan, Scheduler }
 import random
+import ./workers
 
 fn main() {
   count = Env.args().first()?.to_int() else 10_000
@@ -15,19 +16,7 @@ fn main() {
 fn run(count: Int, plan: Plan) {
   var rng = random.new(1)
   var scheduler = Scheduler<F64>.new(List.filled_by(count, _ => rng.float()), plan)
-  var running = List<Job>()
-
-  loop {
-    while running.size < 64 and scheduler.next() is :run(job) { running.push(job) }
-    if running.is_empty() { break }
-
-    job = running.swap_remove(rng.below(running.size))
-    if job.retry < plan.retries and rng.chance(0.2) {
-      scheduler.report_crash(job, used: 0)
-    } else {
-      scheduler.report(job, scheduler.candidate(job.candidate))
-    }
-  }
+  workers.run_to_end(edit scheduler, edit rng, crash_chance: 0.2, crash_uses: 0)
 
   expected = halving.forecast(plan, count)
   standings = scheduler.standings()
