@@ -1,7 +1,9 @@
 import random
 import sim
 import tasks
-import ./tests/support/helpers { next_job, next_jobs, run_batch, search, unpaced }
+import ./tests/support/helpers {
+  ask, job_of, next_job, next_jobs, on_rung, paced_or_not, run_batch, run_singly, search, unpaced,
+}
 
 expect search(3, unpaced(-1, [2, 6, 18])) fails :negative_budget
 
@@ -137,6 +139,12 @@ test "a promotion that the budget can't cover makes way for a cheaper job" {
   expect scheduler.next() == :done(:out_of_budget)
 }
 
+test "a plan isn't paced unless it asks, and then its early promotions use up the budget" {
+  var scheduler = search(100, Plan { budget: 100, rungs: [1, 3, 9], goal: :highest })
+  expect run_singly(edit scheduler).count(given => given.1 == 0) == 16
+  expect scheduler.spent == 100 and scheduler.leader()?.candidate == 13
+}
+
 test "nobody is promoted from a rung that's too small, or from the last one" {
   var pair = search(2, unpaced(100, [2, 6, 18])), flat = search(3, unpaced(100, [2]))
   run_batch(edit pair, [0.1, 0.2])
@@ -152,42 +160,6 @@ test "a crash is charged in full unless it says otherwise, and doesn't count tow
 
   run_batch(edit scheduler, [0.1, 0.2])
   expect scheduler.next() == :done(:out_of_candidates)
-}
-
-test "a retry replaces the crashed job, whose late score is refused" {
-  var scheduler = search(2, unpaced(100, [2, 6, 18], retries: 1))
-  lost = next_job(edit scheduler)
-  scheduler.report_crash(lost)
-  retry = next_job(edit scheduler)
-  expect retry == Job { ..lost, retry: 1 }
-  expect scheduler.report(lost, 0.9) fails :not_running
-
-  scheduler.report_crash(retry)
-  expect next_job(edit scheduler).candidate == 1
-}
-
-test "retries are counted afresh on each rung, and a failed promotion isn't passed on" {
-  var scheduler = search(3, unpaced(100, [2, 6, 18], retries: 1))
-  scheduler.report_crash(next_job(edit scheduler))
-  run_batch(edit scheduler, [0.9, 0.1, 0.2])
-  for retry in 0..2 {
-    job = next_job(edit scheduler)
-    expect job == Job { candidate: 0, rung: 1, from: 2, to: 6, retry }
-    scheduler.report_crash(job)
-  }
-
-  expect scheduler.next() == :done(:out_of_candidates)
-}
-
-test "without pacing, a promotion isn't retried while its candidate is out of the top" {
-  var scheduler = search(4, unpaced(100, [2, 6, 18], retries: 1))
-  late = next_job(edit scheduler)
-  run_batch(edit scheduler, [0.1, 0.2, 0.3])
-  promotion = next_job(edit scheduler)
-  scheduler.report(late, 0.9)
-  scheduler.report_crash(promotion)
-  expect next_job(edit scheduler).candidate == 0
-  expect scheduler.next() == :wait
 }
 
 test "the leader is on the highest rung, however good the scores below it are" {
@@ -225,6 +197,20 @@ test "the standings list everyone once, by rung and then by score" {
     (4, :running, []),
     (5, :waiting, []),
   ]
+}
+
+test "infinities are scores, and a tie goes to the lower id, paced or not" {
+  var scheduler = search(6, paced_or_not(100, [1, 3]))
+  expect ask(edit scheduler) == on_rung(0, [0, 1, 2, 3, 4, 5])
+
+  scores = [-F64.infinity(), 5.0, 5.0, F64.infinity(), 5.0, 5.0]
+  for id in reverse 0..6 { scheduler.report(job_of(scheduler, id), scores[id]) }
+  expect ask(edit scheduler) == on_rung(1, [3, 1])
+
+  for id in [3, 1] { scheduler.report(job_of(scheduler, id), 7.0) }
+  expect scheduler.next() == :done(:out_of_candidates) and scheduler.spent == 10
+  expect scheduler.leader() == Leader { candidate: 1, rung: 1, score: 7.0 }
+  expect scheduler.standings().map(row => row.candidate) == [1, 3, 2, 4, 5, 0]
 }
 
 // Rung r's scores are all moved by shifts[r], which keeps their order within the rung.

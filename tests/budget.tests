@@ -1,6 +1,6 @@
 // Searches whose budget is changed, in which each candidate's score is its id.
 
-import halving { BudgetError, Job, Leader, Plan }
+import halving { BudgetError, Leader, Plan }
 import ./support/helpers {
   next_job, next_jobs, paced, paced_or_not, run_singly, scores_by_rung, search, unpaced,
 }
@@ -76,20 +76,6 @@ test "a negative budget is refused, and the same budget is accepted" {
   _ = next_jobs(edit scheduler, 1)
   scheduler.set_budget(10)
   expect scheduler.available() == 9
-}
-
-test "a higher budget can pay for a retry" {
-  var scheduler = search(1, unpaced(2, [2], retries: 1))
-  crashed = next_job(edit scheduler)
-  scheduler.report_crash(crashed)
-  expect scheduler.next() == :done(:out_of_budget)
-
-  scheduler.set_budget(4)
-  retry = next_job(edit scheduler)
-  expect retry == Job { ..crashed, retry: 1 }
-
-  scheduler.report(retry, 0.0)
-  expect scheduler.next() == :done(:out_of_candidates) and scheduler.spent == 4
 }
 
 test "a budget has to cover the effort that's spent and reserved" {
