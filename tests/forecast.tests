@@ -1,6 +1,8 @@
-import halving { Forecast, Fraction, Plan, forecast }
+import halving { Forecast, Fraction, Job, Plan, Scheduler, forecast }
+import random
 import sim
 import tasks
+import ./support/generators { huge_plan, pick, plain_scores, random_plan }
 import ./support/helpers { five_rungs, unpaced }
 
 const most = Int.max_value()
@@ -60,4 +62,48 @@ test "a negative number of candidates panics" {
   sim.allow_panics(1)
   candidates = each(-1, 0)
   expect panics_on(candidates) == (candidates < 0)
+}
+
+test "a paced search ends as forecast, if any crashes are free and have a retry left" (seed: u64) {
+  var rng = random.new(seed)
+  plan = if each(false, true) { huge_plan(edit rng) } else { random_plan(edit rng) }
+  count = rng.below(60)
+  eagerness = 0.1 + 0.8 * rng.float()
+  var scheduler = Scheduler<Int>.new(List.filled(count, 0), Plan { ..plan, paced: true })
+  var running = List<Job>()
+  is_changing = each(false, true)
+  has_crashes = each(false, true)
+  loop {
+    if is_changing and rng.chance(0.2) {
+      budget = pick(edit rng, [rng.below(150), plan.budget, plan.budget / 2])
+
+      // A cut while a retry is waiting may give back the effort that it needs.
+      is_retry_waiting = scheduler.paths.any(path => path.crashes > 0 and path.running is none)
+      if budget >= scheduler.plan.budget or not is_retry_waiting {
+        scheduler.set_budget(budget) catch :below_committed(least) { scheduler.set_budget(least) }
+      }
+    }
+
+    if running.is_empty() or rng.chance(eagerness) {
+      match scheduler.next() {
+        :run(job) => running.push(job)
+        :wait => {}
+        :done(_) => break
+      }
+    } else {
+      job = running.swap_remove(rng.below(running.size))
+      if has_crashes and job.retry < plan.retries and rng.chance(0.4) {
+        scheduler.report_crash(job, used: 0)
+      } else {
+        scheduler.report(job, pick(edit rng, plain_scores))
+      }
+    }
+  }
+
+  last_budget = if is_changing { scheduler.plan.budget } else { plan.budget }
+  expected = forecast(Plan { ..plan, budget: last_budget, paced: rng.chance(0.5) }, count)
+  expect scheduler.spent == expected.effort and expected.scores.size == plan.rungs.size
+  for rung, scores in expected.scores {
+    expect scheduler.paths.count(path => path.scores.size > rung) == scores
+  }
 }
