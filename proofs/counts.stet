@@ -18,7 +18,6 @@ proof fn counts_are_bounded<Candidate: Owned>(scheduler: Scheduler<Candidate>, r
   claim 0 <= state.retries_waiting <= scheduler.paths.size
 
   prove state.entered == scheduler.entered()[rung] and state.live == scheduler.live()[rung]
-  counts_are_nested(scheduler.paths, rung)
 }
 
 proof fn counts_are_sound(plan: Plan, entered: [Int], live: [Int], all: [Path]) {
@@ -43,11 +42,7 @@ proof fn free_place_is_paid_for<Candidate: Owned>(scheduler: Scheduler<Candidate
 
   entered = scheduler.entered()
   live = scheduler.live()
-  scored = count_scored(scheduler.paths, rung - 1)
   counts_are_sound(plan, entered, live, scheduler.paths)
-  counts_are_nested(scheduler.paths, rung - 1)
-  plans.portion_rounds_down(plan.top, scored, entered[rung] + 1)
-  plans.portion_grows(plan.top, scored, live[rung - 1])
   pacing.free_place_is_owed(plan, entered, live, rung)
 }
 
@@ -70,8 +65,6 @@ proof fn start_changes_counts(was: [Rung], now: [Rung], job: Job) {
   claim live_counts(now) == live.with_item_at(job.rung, live[job.rung] + 1)
   claim entered_counts(now)
     == if job.retry == 0 { entered.with_item_at(job.rung, entered[job.rung] + 1) } else { entered }
-
-  one_rung_changes_counts(was, job.rung, now[job.rung])
 }
 
 // How starting a job changes the counts, and the effort that's held back.

@@ -59,9 +59,7 @@ proof fn starters_are_paid_for<Candidate: Owned>(scheduler: Scheduler<Candidate>
     == pacing.whole_search_effort(plan, scheduler.entered()[0], plan.rungs.size)
 
   // Nobody has failed, so only a retry that's waiting could leave a place empty.
-  prove every rung, count in scheduler.live() { count == scheduler.entered()[rung] } by {
-    crashes_leave_gaps(scheduler.paths, rung, plan.retries)
-  }
+  prove every rung, count in scheduler.live() { count == scheduler.entered()[rung] }
 
   pacing.owed_completes_the_search(plan, scheduler.entered(), scheduler.live(), plan.rungs.size)
 }
